@@ -1,0 +1,14 @@
+# Notes
+
+## Open questions about the spec
+- **What does a set "alone contribute"?** We take it to be the members that it has and no other set has, which is what the union would lose without it. So the contributions don't add up to the total when sets overlap.
+- **Are two equal sets both redundant?** Each is contained in the other, but deleting both would lose their members. So the first is kept, and each later copy is reported as being inside it.
+- **Are a box's coordinates whole numbers?** The spec counts cases, so we take it that they are. A side includes both of its ends.
+
+## Rules that must always hold
+1. Every draw belongs to at least one of my sets.
+2. Every covered case is as likely to be drawn as any other, however many sets cover it.
+3. The estimated total is never below my largest set, or above the sum of all of them.
+4. An estimate is as close to the truth as I asked, as often as I asked, however large the sets are.
+5. A built-in set that's contained in another is reported as redundant.
+6. If I delete every set that's reported as redundant, I lose no case.
