@@ -12,3 +12,6 @@
 4. An estimate is as close to the truth as I asked, as often as I asked, however large the sets are.
 5. A built-in set that's contained in another is reported as redundant.
 6. If I delete every set that's reported as redundant, I lose no case.
+
+## Other rules
+- A box with no sides has one point, the empty list.

@@ -1,0 +1,96 @@
+// Sets of points with whole coordinates, where each coordinate has a range of its own.
+
+pub module
+
+import big { Nat }
+import random { Rng }
+import ./overlap { Drawable }
+
+// The whole numbers from low to high, including both.
+pub data Side { low: Int, high: Int } where low <= high
+
+// A point has one coordinate for each of a box's sides, so boxes with different numbers of sides
+// have no point in common.
+pub type Box { pub readonly sides: List<Side> }
+
+// The side at this position ends before it starts.
+pub data BackwardSide { axis: Size }
+
+BackwardSide is Shown {
+  fn text(self) -> Text { "side {@axis} of the box ends before it starts" }
+}
+
+// Makes a box from a (low, high) pair for each axis. Both ends are included.
+pub fn Box.new(ranges: [(Int, Int)]) -> Box fails BackwardSide {
+  claim fails == ranges.any(((low, high)) => low > high)
+  claim if succeeds {
+    result.sides.size == ranges.size
+      and every axis, side in result.sides { (side.low, side.high) == ranges[axis] }
+  }
+
+  var sides = List<Side>()
+  for axis, (low, high) in ranges {
+    if low > high { fail BackwardSide { axis } }
+    sides.push(Side { low, high })
+  }
+
+  Box { sides }
+}
+
+pub Box is Drawable {
+  Member = List<Int>
+
+  fn size(self) -> Nat {
+    var product = Nat.from_u64(1)
+    for side in @sides { product = product.mul(side.size()) }
+    product
+  }
+
+  fn draw(self, edit rng: Rng) -> List<Int> {
+    claim @covers(result)
+
+    var point = List<Int>()
+    point.reserve(@sides.size)
+    for side in @sides { point.push(side.draw(edit rng)) }
+    point
+  }
+
+  fn has(self, point: List<Int>) -> Bool {
+    claim result == @covers(point)
+
+    if point.size != @sides.size { return false }
+    for axis, side in @sides {
+      if not side.has(point[axis]) { return false }
+    }
+
+    true
+  }
+}
+
+// What it means for a point to be in a box.
+pub spec fn Box.covers(self, point: [Int]) -> Bool {
+  point.size == @sides.size and every axis, side in @sides { side.low <= point[axis] <= side.high }
+}
+
+fn Side.has(self, coordinate: Int) -> Bool { @low <= coordinate <= @high }
+
+// A side can have as many as 2^64 values, but the distance between its ends always fits.
+fn Side.span(self) -> u64 { u64(i128(@high) - @low) }
+
+fn Side.size(self) -> Nat {
+  claim result.value() == @high - @low + 1
+
+  Nat.from_u64(@span()).add(Nat.from_u64(1))
+}
+
+fn Side.draw(self, edit rng: Rng) -> Int {
+  claim @low <= result <= @high
+
+  if @span() < Int.max_value() { return rng.between(@low, @high) }
+
+  // This side is too long for `between`. It has at least half of all Ints, so few tries are needed.
+  loop {
+    coordinate = Int.wrap(rng.next())
+    if @has(coordinate) { return coordinate }
+  }
+}

@@ -1,0 +1,17 @@
+// Checks that the tests of several modules share.
+import big { Nat }
+
+pub fn nat(n: Int) -> Nat { Nat.from_u64(u64(n)) }
+
+// Whether a count is within five standard deviations of what this chance should give.
+pub fn is_plausible(count: Int, draws: Int, chance: F64) -> Bool {
+  mean = F64(draws) * chance
+  (F64(count) - mean).abs() <= 5.0 * (mean * (1.0 - chance)).sqrt()
+}
+
+// Whether exactly this many different values were drawn, each about equally often.
+pub fn is_uniform(counts: [Int], value_count: Int) -> Bool {
+  draws = counts.sum()
+  counts.size == value_count
+    and counts.all(count => is_plausible(count, draws, 1.0 / F64(value_count)))
+}
