@@ -15,3 +15,4 @@
 
 ## Other rules
 - A box with no sides has one point, the empty list.
+- A box's side that ends before it starts is refused, and so is a partial assignment that fixes a variable both ways or names one that doesn't exist. So a built-in set is never empty.

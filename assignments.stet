@@ -1,0 +1,85 @@
+// Sets of true-or-false assignments, in which some variables are fixed and the rest are free.
+
+pub module
+
+import big { Nat }
+import random { Rng }
+import ./overlap { Drawable }
+
+// The variables are numbered from 0. A member has a Bool for each of them, so two sets with
+// different numbers of variables have no member in common.
+pub type PartialAssignment { pub readonly variable_count: Size, pub readonly fixed: Map<Int, Bool> }
+  claim every variable, _ in @fixed { 0 <= variable < @variable_count }
+
+// Each case holds the number of the variable that's at fault.
+pub type BadVariable = out_of_range(Int) | contradicted(Int)
+
+BadVariable is Shown {
+  fn text(self) -> Text {
+    match self {
+      :out_of_range(variable) => "there's no variable {variable}"
+      :contradicted(variable) => "variable {variable} is fixed as both true and false"
+    }
+  }
+}
+
+// Fixes each (variable, value) pair, and leaves the other variables free. A pair may be repeated.
+pub fn PartialAssignment.new(variable_count: Size, pairs: [(Int, Bool)]) -> PartialAssignment
+    fails BadVariable {
+  claim fails == any pair in pairs {
+    not (0 <= pair.0 < variable_count) or pairs.has((pair.0, not pair.1))
+  }
+
+  claim if succeeds {
+    result.variable_count == variable_count
+      and (every pair in pairs { result.fixed.get(pair.0) == pair.1 })
+      and every variable, value in result.fixed { pairs.has((variable, value)) }
+  }
+
+  var fixed = Map<Int, Bool>()
+  for (variable, value) in pairs {
+    if not (0 <= variable < variable_count) { fail :out_of_range(variable) }
+    if fixed.get(variable) == (not value) { fail :contradicted(variable) }
+    fixed[variable] = value
+  }
+
+  PartialAssignment { variable_count, fixed }
+}
+
+pub PartialAssignment is Drawable {
+  Member = List<Bool>
+
+  fn size(self) -> Nat { Nat.from_u64(1).shl(@variable_count - @fixed.size) }
+
+  fn draw(self, edit rng: Rng) -> List<Bool> {
+    claim @covers(result)
+
+    var values = coin_flips(@variable_count, edit rng)
+    for variable, value in @fixed { values[variable] = value }
+    values
+  }
+
+  fn has(self, values: List<Bool>) -> Bool {
+    claim result == @covers(values)
+
+    values.size == @variable_count and @fixed.all((variable, value) => values[variable] == value)
+  }
+}
+
+// What it means for a full assignment to be a member.
+pub spec fn PartialAssignment.covers(self, values: [Bool]) -> Bool {
+  values.size == @variable_count and every variable, value in @fixed { values[variable] == value }
+}
+
+// Uses all 64 bits of each random number.
+fn coin_flips(count: Size, edit rng: Rng) -> List<Bool> {
+  claim result.size == count
+
+  var flips = List.filled(count, false)
+  for start in 0..count by 64 {
+    bits = rng.next()
+    for offset in 0..min(64, count - start) { flips[start + offset] = ((bits >> offset) & 1) == 1 }
+  }
+
+  flips
+}
