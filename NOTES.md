@@ -16,3 +16,5 @@
 ## Other rules
 - A box with no sides has one point, the empty list.
 - A box's side that ends before it starts is refused, and so is a partial assignment that fixes a variable both ways or names one that doesn't exist. So a built-in set is never empty.
+- A set of the caller's own may be empty, and is then never asked to draw. An empty union's draw is none.
+- If a set of the caller's own draws something that it says it doesn't have, the call panics.

@@ -5,9 +5,10 @@ pub module
 
 import big { Nat }
 import random { Rng }
+import ./ranking { Ranking }
 
 // A finite set that may be far too large to list. Its three answers have to agree with each other.
-pub trait Drawable {
+pub trait Drawable: Owned {
   type Member: Owned
 
   // Returns the exact number of members, which may be zero.
@@ -18,4 +19,48 @@ pub trait Drawable {
 
   // Returns whether this is a member. It's also asked about the members of the other sets.
   has(self, member: Self.Member) -> Bool
+}
+
+// Returns a number from 0 to `limit - 1`, each equally likely, for a set of your own to draw with.
+pub fn random_below(limit: Nat, edit rng: Rng) -> Nat {
+  require not limit.is_zero()
+
+  ranking.random_below(limit, edit rng)
+}
+
+// All the members of a list of sets, which may overlap.
+//
+// The sets are ranked by size, and each member is *credited* to the first-ranked set that has it.
+// A draw only counts if it came from that set, which is what corrects for repeated coverage.
+pub type Union<S: Drawable> { pub readonly sets: List<S>, ranking: Ranking }
+
+// Asks each set for its size, once. Results refer to a set by its index in this list.
+pub fn Union.new(take sets: List<S>) -> Union<S> {
+  Union { ranking: Ranking(sets.map(set => set.size())), sets }
+}
+
+// Returns a member of the union, each equally likely, or none if every set is empty. The average
+// number of tries is the sum of the sizes over the union's size, which is at most the number of
+// sets.
+pub fn Union.draw(self, edit rng: Rng) -> S.Member? {
+  loop {
+    rank = try @ranking.pick_from(0, edit rng)
+    member = @draw_from(@ranking.order[rank], edit rng)
+    if @is_credited_to(rank, member) { return member }
+  }
+}
+
+// A set that disowns its own draw has a bug, which would otherwise spoil the answers silently.
+fn Union.draw_from(self, index: Int, edit rng: Rng) -> S.Member {
+  member = @sets[index].draw(edit rng)
+  if not @sets[index].has(member) {
+    panic("set {index} drew a member that it says it doesn't have")
+  }
+
+  member
+}
+
+// Whether a member of the set at this rank is in none of the sets that are ranked before it.
+fn Union.is_credited_to(self, rank: Int, member: S.Member) -> Bool {
+  not @ranking.order[..rank].any(index => @sets[index].has(member))
 }

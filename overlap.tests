@@ -1,0 +1,97 @@
+import random
+import sim
+import tasks
+import ./assignments { PartialAssignment }
+import ./boxes { Box }
+import ./helpers { is_plausible, is_uniform, nat }
+
+// A set of the caller's own, which is small enough to list, and may be empty.
+data Listed { members: List<Int> }
+
+Listed is Drawable {
+  Member = Int
+
+  fn size(self) -> Nat { nat(@members.size) }
+  fn draw(self, edit rng: Rng) -> Int { @members[rng.below(@members.size)] }
+  fn has(self, member: Int) -> Bool { @members.has(member) }
+}
+
+fn union_of(lists: [List<Int>]) -> Union<Listed> { Union(lists.map(members => Listed { members })) }
+
+// Generated sets have few possible members, so that they often overlap.
+type Small = Int where 0 <= it < 12
+
+fn listed(sets: [Set<Small>]) -> List<List<Int>> { sets.map(set => set.map(member => Int(member))) }
+
+// The plain way to find a union.
+fn all_members(lists: [List<Int>]) -> Set<Int> { Set.of(lists.flat_map(members => copy members)) }
+
+fn drawn<S: Drawable>(union: Union<S>, count: Int) -> List<S.Member> {
+  var rng = random.new(1)
+  List.filled_by(count, _ => union.draw(edit rng) else panic("the union is empty"))
+}
+
+fn frequencies<T: Key + Copy + Owned>(draws: [T]) -> List<Int> {
+  var counts = Map<T, Int>()
+  for draw in draws { counts.increment(draw) }
+  counts.values()
+}
+
+test "there's a draw unless every set is empty, and it's in a set" (
+  sets: List<Set<Small>>,
+  seed: Int,
+) {
+  var rng = random.new(seed)
+  members = all_members(listed(sets))
+  match union_of(listed(sets)).draw(edit rng) {
+    some(member) => expect members.has(member)
+    none => expect members.is_empty()
+  }
+}
+
+test "each member is credited to exactly one of its sets" (sets: List<Set<Small>>) {
+  union = union_of(listed(sets))
+  var credited = List<Int>()
+  for rank, index in union.ranking.order {
+    credited.append(union.sets[index].members.filter(member => union.is_credited_to(rank, member)))
+  }
+
+  expect credited.sorted() == all_members(listed(sets)).keys().sorted()
+}
+
+test "a member of many sets is drawn no more often than a member of one" {
+  union = union_of([[0], [0, 1], [], [0, 1, 2, 3, 4], [0, 5], [0, 5], [6], [0]])
+  expect is_uniform(frequencies(drawn(union, 14_000)), 7)
+}
+
+test "overlapping boxes are drawn uniformly" {
+  union = Union([Box([(0, 2), (0, 2)]), Box([(1, 3), (1, 3)]), Box([(2, 2), (0, 4)])])
+  expect is_uniform(frequencies(drawn(union, 15_000)), 15)
+}
+
+test "boxes of different dimensions share no points" {
+  union = Union([Box([(0, 1)]), Box([(0, 1), (0, 1)])])
+  expect is_uniform(frequencies(drawn(union, 6000)), 6)
+}
+
+test "the overlap of two huge sets gets only its share of the draws" {
+  union = Union([PartialAssignment(1100, [(0, true)]), PartialAssignment(1100, [(1099, true)])])
+  draws = drawn(union, 3000)
+  expect draws.all(values => values[0] or values[1099])
+  expect is_plausible(draws.count(values => values[0] and values[1099]), 3000, 1.0 / 3.0)
+}
+
+data Faulty {}
+
+Faulty is Drawable {
+  Member = Int
+
+  fn size(self) -> Nat { nat(1) }
+  fn draw(self, edit _rng: Rng) -> Int { 1 }
+  fn has(self, member: Int) -> Bool { member == 0 }
+}
+
+test "a set that draws outside itself is caught" {
+  sim.allow_panics(1)
+  expect tasks.isolated(() => drawn(Union([Faulty {}]), 1)) fails tasks.StopReport { .. }
+}
