@@ -1,0 +1,111 @@
+// Turns random trials into an estimate of a count, with a range that very likely holds the truth.
+import big { Nat }
+
+pub type Fraction = F64 where 0.0 < it < 1.0
+
+// Halving the error can take four times as long, but a much lower risk costs little.
+pub data Accuracy {
+  error: Fraction = 0.01,  // How far off an estimate may be, so 0.01 is 1%.
+  risk: Fraction = 0.01,   // The highest acceptable chance that it's further off than that.
+}
+
+// The true count is from low to high, apart from the risk that was accepted.
+pub data Estimate { value: Nat, low: Nat, high: Nat, trials: Int }
+
+Estimate is Shown {
+  fn text(self) -> Text { "{rounded(@value)} ({rounded(@low)} to {rounded(@high)})" }
+}
+
+// Whether the whole range is close to the value: no further from it than `error` times `scale`.
+pub fn Estimate.is_within(self, error: Fraction, scale: Nat) -> Bool {
+  is_close(@value, @low, error, scale) and is_close(@value, @high, error, scale)
+}
+
+fn is_close(a: Nat, b: Nat, error: Fraction, scale: Nat) -> Bool {
+  gap = a.to_integer().sub(b.to_integer()).abs()
+  gap.is_zero() or (gap.divide_to_float(scale.to_integer()) is some(ratio) and ratio <= error)
+}
+
+const first_round_trials = 256
+
+// Estimates `certain` plus the number of `candidates` that count. Each `trial` has to pick a
+// candidate uniformly, and say whether it counts. The trials double until `is_enough` is satisfied.
+pub fn estimate_count(
+  certain: Nat,
+  candidates: Nat,
+  risk: Fraction,
+  trial: fn() -> Bool,
+  is_enough: fn(Estimate) -> Bool,
+) -> Estimate {
+  if candidates.is_zero() {
+    return Estimate { value: certain, low: certain, high: certain, trials: 0 }
+  }
+
+  var hits = 0, trials = 0, round = 1
+  loop {
+    new_trials = max(trials, first_round_trials)
+    for _ in 0..new_trials {
+      if trial() { hits += 1 }
+    }
+
+    trials += new_trials
+    (fewest, most) = Tally { hits, trials }.plausible_hits(surprise_limit(risk, round))
+    estimate = Estimate {
+      value: certain.add(share_of(candidates, hits, trials)),
+      low: certain.add(share_of(candidates, fewest, trials)),
+      high: certain.add(share_of(candidates, most, trials)),
+      trials,
+    }
+
+    if is_enough(estimate) { return estimate }
+    round += 1
+  }
+}
+
+// Any round may turn out to be the last, so the rounds have to share the risk. Round r gets
+// 1 / (r (r + 1)) of it, which adds up to 1, and splits that between the two ends of its range.
+// Returns -ln of one end's share.
+fn surprise_limit(risk: Fraction, round: Int) -> F64 {
+  (2.0 * F64(round) * (F64(round) + 1.0)).ln() - risk.ln()
+}
+
+data Tally { hits: Int, trials: Int } where 0 <= hits <= trials
+
+// Returns the lowest and highest numbers of hits that these trials could have on average, given
+// what was seen. Both are rounded outward.
+fn Tally.plausible_hits(self, limit: F64) -> (Int, Int) {
+  misses = @trials - @hits
+  below = @hits.partition_point(gap => @surprise(@hits - gap) < limit)
+  above = misses.partition_point(gap => @surprise(@hits + gap) < limit)
+  (@hits - below, @hits + above)
+}
+
+// If the average number of hits is `expected`, then by the Chernoff bound, the chance of a tally at
+// least this far off in this direction is at most e^-surprise. Unlike a bound that only looks at
+// the number of trials, this one is tight when nearly all of them hit or miss, which is common.
+fn Tally.surprise(self, expected: Int) -> F64 {
+  relative_entropy(@hits, expected) + relative_entropy(@trials - @hits, @trials - expected)
+}
+
+fn relative_entropy(seen: Int, expected: Int) -> F64 {
+  if seen == 0 { 0.0 } else { F64(seen) * (F64(seen) / F64(expected)).ln() }
+}
+
+// Returns `part / whole` of a count, rounded to the nearest whole number. That also suits the ends
+// of a range, since it can't move one past the true count, which is whole.
+fn share_of(count: Nat, part: Int, whole: Int) -> Nat {
+  require 0 <= part <= whole, whole > 0
+
+  scaled = count.mul(Nat.from_u64(u64(part))).add(Nat.from_u64(u64(whole / 2)))
+  division = scaled.div_rem(Nat.from_u64(u64(whole))) else panic("the whole isn't zero")
+  division.quotient
+}
+
+// Writes a count in full if it's short, and otherwise to four significant digits, as in 1.235e40.
+fn rounded(count: Nat) -> Text {
+  exact = count.decimal()
+  if exact.size <= 9 { return exact }
+  half_of_last_place = Nat.from_u64(10).pow(exact.size - 5).mul(Nat.from_u64(5))
+  digits = count.add(half_of_last_place).decimal()
+  "{digits[..1]}.{digits[1..4]}e{digits.size - 1}"
+}

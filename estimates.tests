@@ -1,0 +1,66 @@
+import random
+import ./helpers { nat }
+
+expect share_of(nat(10), 1, 3) == nat(3) and share_of(nat(10), 2, 3) == nat(7)
+expect rounded(nat(999_999_999)) == "999999999"
+expect rounded(nat(1_234_499_999)) == "1.234e9" and rounded(nat(1_234_500_000)) == "1.235e9"
+expect rounded(nat(99_995_000_000)) == "1.000e11"
+expect rounded(nat(2).pow(2000)) == "1.148e602"
+expect "{Estimate { value: nat(7), low: nat(6), high: nat(9), trials: 256 }}" == "7 (6 to 9)"
+
+test "both ends of the range have to be within the error" {
+  (low, high) = each((90, 101), (99, 110))
+  estimate = Estimate { value: nat(100), low: nat(low), high: nat(high), trials: 256 }
+  expect estimate.is_within(0.1, nat(100)) and not estimate.is_within(0.1, nat(99))
+}
+
+// The exact chance of this many hits, from the binomial distribution.
+fn chance_of(tally: Tally, rate: F64) -> F64 {
+  var ways = 1.0
+  for hit in 0..tally.hits { ways *= F64(tally.trials - hit) / F64(hit + 1) }
+  ways * rate.pow(F64(tally.hits)) * (1.0 - rate).pow(F64(tally.trials - tally.hits))
+}
+
+test "each end of a range misses the true rate no more often than its limit allows" {
+  rate = each(0.0, 0.001, 0.02, 0.3, 0.5, 0.77, 0.99, 1.0)
+  limit = each(1.0, 5.0, 20.0)
+  var too_high = 0.0, too_low = 0.0
+  for hits in 0..=256 {
+    tally = Tally { hits, trials: 256 }
+    (fewest, most) = tally.plausible_hits(limit)
+    if F64(fewest) > rate * 256.0 { too_high += chance_of(tally, rate) }
+    if F64(most) < rate * 256.0 { too_low += chance_of(tally, rate) }
+  }
+
+  expect too_high <= (-limit).exp() and too_low <= (-limit).exp()
+}
+
+test "both ends of all the rounds together stay within the risk" {
+  risk = each(0.5, 0.01, 1e-300)
+  var total = 0.0
+  for round in 1..64 { total += 2.0 * (-surprise_limit(risk, round)).exp() }
+  expect 0.9 * risk < total <= risk
+}
+
+// With no hits, the bound is (1 - rate)^trials <= e^-limit. Near a half, it's about the normal one.
+expect Tally { hits: 0, trials: 10_000 }.plausible_hits(4.5) == (0, 5)
+expect Tally { hits: 5000, trials: 10_000 }.plausible_hits(4.51) == (4849, 5151)
+
+test "with no candidates, the answer is exact and takes no trials" {
+  estimate = estimate_count(nat(7), nat(0), 0.01, () => panic("no trial is needed"), _ => false)
+  expect estimate == Estimate { value: nat(7), low: nat(7), high: nat(7), trials: 0 }
+}
+
+test "the trials go on until the estimate is good enough" {
+  var rng = random.new(1)
+  estimate = estimate_count(
+    nat(1000),
+    nat(4000),
+    0.001,
+    () => rng.chance(0.25),
+    so_far => so_far.is_within(0.02, so_far.low),
+  )
+
+  expect estimate.trials > first_round_trials and estimate.is_within(0.02, estimate.low)
+  expect estimate.low.compare(nat(2000)) <= 0 and estimate.high.compare(nat(2000)) >= 0
+}
