@@ -16,6 +16,10 @@ Estimate is Shown {
   fn text(self) -> Text { "{rounded(@value)} ({rounded(@low)} to {rounded(@high)})" }
 }
 
+pub fn Estimate.exactly(count: Nat) -> Estimate {
+  Estimate { value: count, low: count, high: count, trials: 0 }
+}
+
 // Whether the whole range is close to the value: no further from it than `error` times `scale`.
 pub fn Estimate.is_within(self, error: Fraction, scale: Nat) -> Bool {
   is_close(@value, @low, error, scale) and is_close(@value, @high, error, scale)
@@ -37,9 +41,7 @@ pub fn estimate_count(
   trial: fn() -> Bool,
   is_enough: fn(Estimate) -> Bool,
 ) -> Estimate {
-  if candidates.is_zero() {
-    return Estimate { value: certain, low: certain, high: certain, trials: 0 }
-  }
+  if candidates.is_zero() { return Estimate.exactly(certain) }
 
   var hits = 0, trials = 0, round = 1
   loop {

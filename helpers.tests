@@ -3,6 +3,12 @@ import big { Nat }
 
 pub fn nat(n: Int) -> Nat { Nat.from_u64(u64(n)) }
 
+pub fn int(n: Nat) -> Int { n.to_integer().to_int() else panic("{n} is too large") }
+
+pub fn ratio(a: Nat, b: Nat) -> F64 {
+  a.to_integer().divide_to_float(b.to_integer()) else panic("{a} / {b} isn't finite")
+}
+
 // Whether a count is within five standard deviations of what this chance should give.
 pub fn is_plausible(count: Int, draws: Int, chance: F64) -> Bool {
   mean = F64(draws) * chance

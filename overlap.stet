@@ -5,7 +5,17 @@ pub module
 
 import big { Nat }
 import random { Rng }
+import ./estimates { estimate_count }
 import ./ranking { Ranking }
+
+// A number between 0 and 1, not including either.
+pub type Fraction = estimates.Fraction
+
+// How close an estimate has to be: `error` and `risk`, which are both 0.01 by default.
+pub type Accuracy = estimates.Accuracy
+
+// An estimated count: its `value`, a range from `low` to `high`, and the `trials` that it took.
+pub type Estimate = estimates.Estimate
 
 // A finite set that may be far too large to list. Its three answers have to agree with each other.
 pub trait Drawable: Owned {
@@ -48,6 +58,25 @@ pub fn Union.draw(self, edit rng: Rng) -> S.Member? {
     member = @draw_from(@ranking.order[rank], edit rng)
     if @is_credited_to(rank, member) { return member }
   }
+}
+
+// Estimates how many members the union has. The value is within `error` of the true number, as a
+// fraction of that number, except with probability `risk`.
+pub fn Union.estimate_size(self, edit rng: Rng, accuracy: Accuracy = Accuracy {}) -> Estimate {
+  largest = @ranking.order.first() else return Estimate.exactly(Nat.zero())
+
+  // All of the largest set is credited to it, so only the others are sampled. That keeps the
+  // estimate between the largest size and the sum, with no clamping to bias it.
+  estimate_count(
+    @ranking.sizes[largest],
+    @ranking.tickets_from[1],
+    accuracy.risk,
+    () => {
+      rank = @ranking.pick_from(1, edit rng) else panic("a trial needs a candidate")
+      @is_credited_to(rank, @draw_from(@ranking.order[rank], edit rng))
+    },
+    estimate => estimate.is_within(accuracy.error, estimate.low),
+  )
 }
 
 // A set that disowns its own draw has a bug, which would otherwise spoil the answers silently.

@@ -3,7 +3,7 @@ import sim
 import tasks
 import ./assignments { PartialAssignment }
 import ./boxes { Box }
-import ./helpers { is_plausible, is_uniform, nat }
+import ./helpers { int, is_plausible, is_uniform, nat, ratio }
 
 // A set of the caller's own, which is small enough to list, and may be empty.
 data Listed { members: List<Int> }
@@ -79,6 +79,58 @@ test "the overlap of two huge sets gets only its share of the draws" {
   draws = drawn(union, 3000)
   expect draws.all(values => values[0] or values[1099])
   expect is_plausible(draws.count(values => values[0] and values[1099]), 3000, 1.0 / 3.0)
+}
+
+// With a risk this low, a test that fails has found a bug and not bad luck.
+const rough = Accuracy { error: 0.2, risk: 1e-12 }
+
+test "the size estimate is close, and between the largest set and the sum" (
+  sets: List<Set<Small>>,
+  seed: Int,
+) {
+  var rng = random.new(seed)
+  estimate = union_of(listed(sets)).estimate_size(edit rng, rough)
+  (low, value, high) = (int(estimate.low), int(estimate.value), int(estimate.high))
+  truth = all_members(listed(sets)).size
+  expect sets.all(set => set.size <= low) and high <= sets.sum(set => set.size)
+  expect low <= value <= high and low <= truth <= high
+  expect 5 * (value - truth).abs() <= truth
+}
+
+test "no sets, or one set, need no trials" {
+  var rng = random.new(1)
+  expect union_of([]).estimate_size(edit rng) == Estimate.exactly(nat(0))
+  expect union_of([[], [4, 5, 6]]).estimate_size(edit rng) == Estimate.exactly(nat(3))
+}
+
+fn huge_box(low: Int, high: Int) -> Box { Box([(low, high), (1, 1 << 60), (1, 1 << 60)]) }
+
+test "nested sets give exactly the largest size, and disjoint sets exactly the sum" {
+  var rng = random.new(1)
+  nested = Union([huge_box(2, 3), huge_box(1, 9), huge_box(1, 9)])
+  expect nested.estimate_size(edit rng).value == nat(9).shl(120)
+  disjoint = Union([huge_box(1, 2), huge_box(3, 9), huge_box(10, 10)])
+  expect disjoint.estimate_size(edit rng).value == nat(10).shl(120)
+}
+
+test "a union that's too large for a float is estimated to within 1% by default" {
+  // Each set fixes two variables of its own, so (3/4)^5 of all assignments are in none of them.
+  union = Union(List.filled_by(5, at => PartialAssignment(1100, [(at, true), (at + 1000, false)])))
+  var rng = random.new(1)
+  estimate = union.estimate_size(edit rng)
+  expect (ratio(estimate.value, nat(1024 - 243).shl(1090)) - 1.0).abs() <= 0.01
+}
+
+test "estimates are right on average, and miss no more often than the risk allows" {
+  union = Union(List.filled_by(8, at => Box([(at * 300_000, at * 300_000 + 999_999)])))
+  truth = nat(3_100_000)
+  var rng = random.new(1)
+  estimates =
+    List.filled_by(200, _ => union.estimate_size(edit rng, Accuracy { error: 0.1, risk: 0.05 }))
+  errors = estimates.map(estimate => ratio(estimate.value, truth) - 1.0)
+  expect errors.count(error => error.abs() > 0.1) <= 10
+  expect estimates.count(each => each.low.compare(truth) > 0 or each.high.compare(truth) < 0) <= 10
+  expect (errors.sum() / 200.0).abs() < 0.005
 }
 
 data Faulty {}
