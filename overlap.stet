@@ -79,6 +79,32 @@ pub fn Union.estimate_size(self, edit rng: Rng, accuracy: Accuracy = Accuracy {}
   )
 }
 
+// Estimates, for each set in order, how many members it has that no other set has. That's what the
+// union would lose without it. Here `error` is a fraction of that set's own size, and `risk` is for
+// each set separately.
+pub fn Union.estimate_contributions(
+  self,
+  edit rng: Rng,
+  accuracy: Accuracy = Accuracy {},
+) -> List<Estimate> {
+  var contributions = List<Estimate>()
+
+  // Each set gets its own trials, since picking by size would never reach a small set.
+  for index, size in @ranking.sizes {
+    contributions.push(
+      estimate_count(
+        Nat.zero(),
+        size,
+        accuracy.risk,
+        () => @is_only_in(index, @draw_from(index, edit rng)),
+        estimate => estimate.is_within(accuracy.error, size),
+      )
+    )
+  }
+
+  contributions
+}
+
 // A set that disowns its own draw has a bug, which would otherwise spoil the answers silently.
 fn Union.draw_from(self, index: Int, edit rng: Rng) -> S.Member {
   member = @sets[index].draw(edit rng)
@@ -92,4 +118,10 @@ fn Union.draw_from(self, index: Int, edit rng: Rng) -> S.Member {
 // Whether a member of the set at this rank is in none of the sets that are ranked before it.
 fn Union.is_credited_to(self, rank: Int, member: S.Member) -> Bool {
   not @ranking.order[..rank].any(index => @sets[index].has(member))
+}
+
+// Whether a member of the set at this index is in no other set. The largest are the likeliest to
+// have it, so they're asked first.
+fn Union.is_only_in(self, index: Int, member: S.Member) -> Bool {
+  not @ranking.order.any(other => other != index and @sets[other].has(member))
 }

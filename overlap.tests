@@ -133,6 +133,33 @@ test "estimates are right on average, and miss no more often than the risk allow
   expect (errors.sum() / 200.0).abs() < 0.005
 }
 
+test "a set's contribution is close to what the union would lose without it" (
+  sets: List<Set<Small>>,
+  seed: Int,
+) {
+  var rng = random.new(seed)
+  lists = listed(sets)
+  contributions = union_of(lists).estimate_contributions(edit rng, rough)
+  expect contributions.size == lists.size
+  for index, estimate in contributions {
+    (low, value, high) = (int(estimate.low), int(estimate.value), int(estimate.high))
+    lost = all_members(lists).size - all_members(lists[..index] + lists[index + 1..]).size
+    expect low <= value <= high <= lists[index].size and low <= lost <= high
+    expect 5 * (value - lost).abs() <= lists[index].size
+  }
+}
+
+test "a tiny set beside huge ones still gets a good estimate" {
+  tiny = Box([(1, 1), (-749, 250), (1, 1)])
+  union = Union([tiny, huge_box(1, 4), huge_box(4, 5), huge_box(2, 2)])
+  var rng = random.new(1)
+  values = union.estimate_contributions(edit rng).map(estimate => estimate.value)
+  expect (int(values[0]) - 750).abs() <= 10
+  expect (ratio(values[1], nat(4).shl(120)) - 0.5).abs() <= 0.01
+  expect (ratio(values[2], nat(2).shl(120)) - 0.5).abs() <= 0.01
+  expect values[3] == nat(0)
+}
+
 data Faulty {}
 
 Faulty is Drawable {
