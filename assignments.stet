@@ -4,7 +4,7 @@ pub module
 
 import big { Nat }
 import random { Rng }
-import ./overlap { Drawable }
+import ./overlap { Drawable, Nestable }
 
 // The variables are numbered from 0. A member has a Bool for each of them, so two sets with
 // different numbers of variables have no member in common.
@@ -63,6 +63,14 @@ pub PartialAssignment is Drawable {
     claim result == @covers(values)
 
     values.size == @variable_count and @fixed.all((variable, value) => values[variable] == value)
+  }
+}
+
+pub PartialAssignment is Nestable {
+  // The more variables a set fixes, the fewer members it has.
+  fn is_inside(self, other: PartialAssignment) -> Bool {
+    other.variable_count == @variable_count
+      and other.fixed.all((variable, value) => @fixed.get(variable) == value)
   }
 }
 

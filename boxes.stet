@@ -4,7 +4,7 @@ pub module
 
 import big { Nat }
 import random { Rng }
-import ./overlap { Drawable }
+import ./overlap { Drawable, Nestable }
 
 // The whole numbers from low to high, including both.
 pub data Side { low: Int, high: Int } where low <= high
@@ -61,6 +61,17 @@ pub Box is Drawable {
     if point.size != @sides.size { return false }
     for axis, side in @sides {
       if not side.has(point[axis]) { return false }
+    }
+
+    true
+  }
+}
+
+pub Box is Nestable {
+  fn is_inside(self, other: Box) -> Bool {
+    if other.sides.size != @sides.size { return false }
+    for axis, side in @sides {
+      if side.low < other.sides[axis].low or side.high > other.sides[axis].high { return false }
     }
 
     true

@@ -31,6 +31,13 @@ pub trait Drawable: Owned {
   has(self, member: Self.Member) -> Bool
 }
 
+// A kind of set that can tell when one contains another, as the built-in ones can. It's only needed
+// for `Union.redundant_sets`.
+pub trait Nestable {
+  // Returns true exactly when `other` has every member of this set.
+  is_inside(self, other: Self) -> Bool
+}
+
 // Returns a number from 0 to `limit - 1`, each equally likely, for a set of your own to draw with.
 pub fn random_below(limit: Nat, edit rng: Rng) -> Nat {
   require not limit.is_zero()
@@ -103,6 +110,37 @@ pub fn Union.estimate_contributions(
   }
 
   contributions
+}
+
+// The set at index `set` adds nothing, because the one at index `inside` has all of its members.
+pub data Redundancy { set: Int, inside: Int }
+
+// Lists the sets that are contained in another, in order. Of sets that are equal, it lists all but
+// the first. No `inside` is itself listed, so all of the listed sets can be deleted together.
+pub fn Union.redundant_sets<S: Drawable + Nestable>(self) -> List<Redundancy> {
+  var found = List<Redundancy>()
+  for set in 0..@sets.size {
+    inside = outermost_around(@sets, set)
+    if inside != set { found.push(Redundancy { set, inside }) }
+  }
+
+  found
+}
+
+// Returns a set that contains this one and that nothing supersedes, which may be this one. One pass
+// is enough, since a set that supersedes the answer would have superseded each earlier candidate.
+fn outermost_around<S: Nestable>(sets: [S], index: Int) -> Int {
+  var outermost = index
+  for other in 0..sets.size {
+    if supersedes(sets, other, outermost) { outermost = other }
+  }
+
+  outermost
+}
+
+// Whether one set contains another, and is either larger or listed earlier.
+fn supersedes<S: Nestable>(sets: [S], outer: Int, inner: Int) -> Bool {
+  sets[inner].is_inside(sets[outer]) and (outer < inner or not sets[outer].is_inside(sets[inner]))
 }
 
 // A set that disowns its own draw has a bug, which would otherwise spoil the answers silently.

@@ -160,6 +160,58 @@ test "a tiny set beside huge ones still gets a good estimate" {
   expect values[3] == nat(0)
 }
 
+test "a box is reported with an outermost box around it, and the first of two copies is kept" {
+  union = Union([Box([(3, 4)]), Box([(2, 5)]), Box([(1, 6)]), Box([(5, 9)]), Box([(1, 6)])])
+  expect union.redundant_sets().map(found => (found.set, found.inside)) == [(0, 2), (1, 2), (4, 2)]
+}
+
+test "a set that's only covered by several together isn't reported" {
+  expect Union([Box([(1, 4)]), Box([(3, 6)]), Box([(5, 8)])]).redundant_sets().is_empty()
+}
+
+test "sets of different dimensions aren't inside each other" {
+  expect Union([Box([(1, 2)]), Box([(1, 2), (1, 2)])]).redundant_sets().is_empty()
+  expect Union([PartialAssignment(2, []), PartialAssignment(3, [])]).redundant_sets().is_empty()
+}
+
+// Checks a report against the sets' members, which are listed in full.
+fn expect_right_report(report: [Redundancy], members: [Set<Int>]) {
+  reported = report.map(found => found.set)
+  for found in report {
+    expect members[found.inside].has_all(members[found.set]) and not reported.has(found.inside)
+  }
+
+  var expected = List<Int>()
+  for index, set in members {
+    has_earlier_copy = members[..index].any(other => other == set)
+    has_larger_set = members.any(other => other.has_all(set) and other.size > set.size)
+    if has_earlier_copy or has_larger_set { expected.push(index) }
+  }
+
+  expect reported == expected
+}
+
+type Coordinate = Int where 0 <= it < 3
+
+test "the report on boxes matches their listed points" (corners: List<[Coordinate; 4]>) {
+  boxes =
+    corners.map(([x1, x2, y1, y2]) => Box([(min(x1, x2), max(x1, x2)), (min(y1, y2), max(y1, y2))]))
+  cells = List.filled_by(9, cell => cell)
+  members = boxes.map(box => Set.of(cells.filter(cell => box.has([cell % 3, cell / 3]))))
+  expect_right_report(Union(boxes).redundant_sets(), members)
+}
+
+test "the report on partial assignments matches their listed members" (
+  rules: List<Map<Coordinate, Bool>>,
+) {
+  sets =
+    rules.map(rule => PartialAssignment(3, rule.map((variable, value) => (Int(variable), value))))
+  rows = List.filled_by(8, row => row)
+  members =
+    sets.map(set => Set.of(rows.filter(row => set.has([row % 2 == 1, row % 4 >= 2, row >= 4]))))
+  expect_right_report(Union(sets).redundant_sets(), members)
+}
+
 data Faulty {}
 
 Faulty is Drawable {
