@@ -1,0 +1,66 @@
+// Times each call on 500 huge sets, at the default accuracy, for several patterns of overlap.
+import overlap { Drawable, Nestable, Union }
+import random { Rng }
+import overlap/assignments { PartialAssignment }
+import overlap/boxes { Box }
+
+const set_count = 500
+const variable_count = 1000
+const axis_count = 30
+const axis_end = 1_000_000
+
+fn random_assignment(fixed_count: Size, edit rng: Rng) -> PartialAssignment {
+  variables = rng.sample(List.filled_by(variable_count, variable => variable), fixed_count)
+  PartialAssignment(variable_count, variables.map(variable => (variable, rng.chance(0.5))))
+}
+
+// A box that's narrowed to `width` on some of its axes, and takes any value on the others.
+fn random_box(narrow_count: Size, width: Size, edit rng: Rng) -> Box {
+  var ranges = List.filled(axis_count, (1, axis_end))
+  for axis in rng.sample(List.filled_by(axis_count, axis => axis), narrow_count) {
+    low = rng.between(1, axis_end - width + 1)
+    ranges[axis] = (low, low + width - 1)
+  }
+
+  Box(ranges)
+}
+
+fn timed(label: Str, work: fn() -> Text) {
+  start = Clock.monotonic()
+  answer = work()
+  Console.print(
+    "  {label.pad_end(15)}{"{(Clock.monotonic() - start).ms()}".pad_start(6)} ms  {answer}"
+  )
+}
+
+fn time_calls<S: Drawable + Nestable>(title: Str, union: Union<S>, edit rng: Rng) {
+  Console.print(title)
+  timed("1000 draws", () => {
+    for _ in 0..1000 { _ = union.draw(edit rng) }
+    ""
+  })
+
+  timed("size", () => {
+    estimate = union.estimate_size(edit rng)
+    "{estimate}, {estimate.trials} trials"
+  })
+
+  timed("contributions", () => {
+    "{union.estimate_contributions(edit rng).sum(estimate => estimate.trials)} trials"
+  })
+
+  timed("redundant", () => "{union.redundant_sets().size} sets")
+}
+
+fn main() {
+  var rng = random.new(1)
+  for fixed_count in [3, 9, 40] {
+    union = Union(List.filled_by(set_count, _ => random_assignment(fixed_count, edit rng)))
+    time_calls("Assignments that fix {fixed_count} of {variable_count} variables", union, edit rng)
+  }
+
+  for (narrow_count, width) in [(axis_count, 990_000), (4, 200_000), (axis_count, 100_000)] {
+    union = Union(List.filled_by(set_count, _ => random_box(narrow_count, width, edit rng)))
+    time_calls("Boxes with {narrow_count} of {axis_count} sides cut to {width}", union, edit rng)
+  }
+}
