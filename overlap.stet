@@ -88,15 +88,15 @@ pub fn Union.estimate_size(self, edit rng: Rng, accuracy: Accuracy = Accuracy {}
 
 // Estimates, for each set in order, how many members it has that no other set has. That's what the
 // union would lose without it. Here `error` is a fraction of that set's own size, and `risk` is for
-// each set separately.
+// each set separately. The default error is 5%, since every set takes trials of its own.
 pub fn Union.estimate_contributions(
   self,
   edit rng: Rng,
-  accuracy: Accuracy = Accuracy {},
+  accuracy: Accuracy = Accuracy { error: 0.05 },
 ) -> List<Estimate> {
   var contributions = List<Estimate>()
 
-  // Each set gets its own trials, since picking by size would never reach a small set.
+  // Picking by size would never reach a small set, so each is sampled in turn.
   for index, size in @ranking.sizes {
     contributions.push(
       estimate_count(

@@ -153,7 +153,8 @@ test "a tiny set beside huge ones still gets a good estimate" {
   tiny = Box([(1, 1), (-749, 250), (1, 1)])
   union = Union([tiny, huge_box(1, 4), huge_box(4, 5), huge_box(2, 2)])
   var rng = random.new(1)
-  values = union.estimate_contributions(edit rng).map(estimate => estimate.value)
+  contributions = union.estimate_contributions(edit rng, Accuracy { error: 0.01 })
+  values = contributions.map(estimate => estimate.value)
   expect (int(values[0]) - 750).abs() <= 10
   expect (ratio(values[1], nat(4).shl(120)) - 0.5).abs() <= 0.01
   expect (ratio(values[2], nat(2).shl(120)) - 0.5).abs() <= 0.01
