@@ -62,7 +62,18 @@ pub PartialAssignment is Drawable {
   fn has(self, values: List<Bool>) -> Bool {
     claim result == @covers(values)
 
-    values.size == @variable_count and @fixed.all((variable, value) => values[variable] == value)
+    if values.size != @variable_count { return false }
+
+    // Whether one variable agrees is a coin flip that the processor can't predict, so several are
+    // tested between branches.
+    var agrees = true, tested = 0
+    for variable, value in @fixed {
+      agrees &= values[variable] == value
+      tested += 1
+      if tested % 6 == 0 and not agrees { return false }
+    }
+
+    agrees
   }
 }
 

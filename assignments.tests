@@ -43,3 +43,11 @@ test "variables beyond the first 64 get fair flips of their own" {
     )
   }
 }
+
+test "one wrong variable among many is noticed, wherever it is" {
+  set = PartialAssignment(20, List.filled_by(20, variable => (variable, true)))
+  var values = List.filled(20, true)
+  expect set.has(values)
+  values[each(0..20)] = false
+  expect not set.has(values)
+}
