@@ -49,7 +49,11 @@ pub fn PartialAssignment.new(variable_count: Size, pairs: [(Int, Bool)]) -> Part
 pub PartialAssignment is Drawable {
   Member = List<Bool>
 
-  fn size(self) -> Nat { Nat.from_u64(1).shl(@variable_count - @fixed.size) }
+  fn size(self) -> Nat {
+    claim result.value() == big.power(2, @variable_count - @fixed.size)
+
+    Nat.from_u64(1).shl(@variable_count - @fixed.size)
+  }
 
   fn draw(self, edit rng: Rng) -> List<Bool> {
     claim @covers(result)
@@ -80,6 +84,16 @@ pub PartialAssignment is Drawable {
 pub PartialAssignment is Nestable {
   // The more variables a set fixes, the fewer members it has.
   fn is_inside(self, other: PartialAssignment) -> Bool {
+    claim if result {
+      every values: [Bool] {
+        if @covers(values) { other.covers(values) }
+      }
+    }
+
+    claim if not result {
+      @covers(@member_avoiding(other)) and not other.covers(@member_avoiding(other))
+    }
+
     other.variable_count == @variable_count
       and other.fixed.all((variable, value) => @fixed.get(variable) == value)
   }
@@ -88,6 +102,12 @@ pub PartialAssignment is Nestable {
 // What it means for a full assignment to be a member.
 pub spec fn PartialAssignment.covers(self, values: [Bool]) -> Bool {
   values.size == @variable_count and every variable, value in @fixed { values[variable] == value }
+}
+
+// A member that disagrees with the other set wherever it's free to.
+spec fn PartialAssignment.member_avoiding(self, other: PartialAssignment) -> [Bool] {
+  range_list(0, @variable_count)
+    .map(variable => @fixed.get(variable) else (other.fixed.get(variable) == false))
 }
 
 // Uses all 64 bits of each random number.

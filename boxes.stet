@@ -41,6 +41,8 @@ pub Box is Drawable {
   Member = List<Int>
 
   fn size(self) -> Nat {
+    claim result.value() == volume(@sides)
+
     var product = Nat.from_u64(1)
     for side in @sides { product = product.mul(side.size()) }
     product
@@ -69,6 +71,16 @@ pub Box is Drawable {
 
 pub Box is Nestable {
   fn is_inside(self, other: Box) -> Bool {
+    claim if result {
+      every point: [Int] {
+        if @covers(point) { other.covers(point) }
+      }
+    }
+
+    claim if not result {
+      @covers(@corner_avoiding(other)) and not other.covers(@corner_avoiding(other))
+    }
+
     if other.sides.size != @sides.size { return false }
     for axis, side in @sides {
       if side.low < other.sides[axis].low or side.high > other.sides[axis].high { return false }
@@ -81,6 +93,26 @@ pub Box is Nestable {
 // What it means for a point to be in a box.
 pub spec fn Box.covers(self, point: [Int]) -> Bool {
   point.size == @sides.size and every axis, side in @sides { side.low <= point[axis] <= side.high }
+}
+
+// A corner of this box that's outside the other, if any point is.
+spec fn Box.corner_avoiding(self, other: Box) -> [Int] {
+  range_list(0, @sides.size).map(axis => {
+    side = @sides[axis]
+    if other.sides.get(axis) is some(limit) and side.high > limit.high {
+      side.high
+    } else {
+      side.low
+    }
+  })
+}
+
+// The product of the sides' lengths.
+pub spec fn volume(sides: [Side]) -> Int {
+  claim result >= 1
+
+  last = sides.last() else return 1
+  volume(sides[..sides.size - 1]) * (last.high - last.low + 1)
 }
 
 fn Side.has(self, coordinate: Int) -> Bool { @low <= coordinate <= @high }

@@ -41,6 +41,9 @@ pub fn estimate_count(
   trial: fn() -> Bool,
   is_enough: fn(Estimate) -> Bool,
 ) -> Estimate {
+  claim certain.value() <= result.low.value() <= result.value.value() <= result.high.value()
+  claim result.high.value() <= certain.value() + candidates.value()
+
   if candidates.is_zero() { return Estimate.exactly(certain) }
 
   var hits = 0, trials = 0, round = 1
@@ -76,6 +79,8 @@ data Tally { hits: Int, trials: Int } where 0 <= hits <= trials
 // Returns the lowest and highest numbers of hits that these trials could have on average, given
 // what was seen. Both are rounded outward.
 fn Tally.plausible_hits(self, limit: F64) -> (Int, Int) {
+  claim 0 <= result.0 <= @hits <= result.1 <= @trials
+
   misses = @trials - @hits
   below = @hits.partition_point(gap => @surprise(@hits - gap) < limit)
   above = misses.partition_point(gap => @surprise(@hits + gap) < limit)
@@ -97,6 +102,8 @@ fn relative_entropy(seen: Int, expected: Int) -> F64 {
 // of a range, since it can't move one past the true count, which is whole.
 fn share_of(count: Nat, part: Int, whole: Int) -> Nat {
   require 0 <= part <= whole, whole > 0
+  claim result.value() == (count.value() * part + whole / 2) / whole
+  claim result.value() <= count.value()
 
   scaled = count.mul(Nat.from_u64(u64(part))).add(Nat.from_u64(u64(whole / 2)))
   division = scaled.div_rem(Nat.from_u64(u64(whole))) else panic("the whole isn't zero")

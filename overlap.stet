@@ -6,6 +6,7 @@ pub module
 import big { Nat }
 import random { Rng }
 import ./estimates { estimate_count }
+import ./nesting
 import ./ranking { Ranking }
 
 // A number between 0 and 1, not including either.
@@ -16,6 +17,9 @@ pub type Accuracy = estimates.Accuracy
 
 // An estimated count: its `value`, a range from `low` to `high`, and the `trials` that it took.
 pub type Estimate = estimates.Estimate
+
+// Two indexes. The `set` adds nothing, because the one that it's `inside` has all of its members.
+pub type Redundancy = nesting.Redundancy
 
 // A finite set that may be far too large to list. Its three answers have to agree with each other.
 pub trait Drawable: Owned {
@@ -50,9 +54,13 @@ pub fn random_below(limit: Nat, edit rng: Rng) -> Nat {
 // The sets are ranked by size, and each member is *credited* to the first-ranked set that has it.
 // A draw only counts if it came from that set, which is what corrects for repeated coverage.
 pub type Union<S: Drawable> { pub readonly sets: List<S>, ranking: Ranking }
+  claim @ranking.sizes.size == @sets.size
+  claim every index, set in @sets { @ranking.sizes[index].value() == set.size().value() }
 
 // Asks each set for its size, once. Results refer to a set by its index in this list.
 pub fn Union.new(take sets: List<S>) -> Union<S> {
+  claim identical(result.sets, old sets)
+
   Union { ranking: Ranking(sets.map(set => set.size())), sets }
 }
 
@@ -60,6 +68,11 @@ pub fn Union.new(take sets: List<S>) -> Union<S> {
 // number of tries is the sum of the sizes over the union's size, which is at most the number of
 // sets.
 pub fn Union.draw(self, edit rng: Rng) -> S.Member? {
+  claim (result is none) == every size in @ranking.sizes { size.value() == 0 }
+  claim if result is some(member) {
+    any set in @sets { set.has(member) }
+  }
+
   loop {
     rank = try @ranking.pick_from(0, edit rng)
     member = @draw_from(@ranking.order[rank], edit rng)
@@ -70,6 +83,10 @@ pub fn Union.draw(self, edit rng: Rng) -> S.Member? {
 // Estimates how many members the union has. The value is within `error` of the true number, as a
 // fraction of that number, except with probability `risk`.
 pub fn Union.estimate_size(self, edit rng: Rng, accuracy: Accuracy = Accuracy {}) -> Estimate {
+  claim every size in @ranking.sizes { size.value() <= result.low.value() }
+  claim result.low.value() <= result.value.value() <= result.high.value()
+  claim result.high.value() <= @ranking.sizes.sum(size => size.value())
+
   largest = @ranking.order.first() else return Estimate.exactly(Nat.zero())
 
   // All of the largest set is credited to it, so only the others are sampled. That keeps the
@@ -94,6 +111,12 @@ pub fn Union.estimate_contributions(
   edit rng: Rng,
   accuracy: Accuracy = Accuracy { error: 0.05 },
 ) -> List<Estimate> {
+  claim result.size == @sets.size
+  claim every index, estimate in result {
+    estimate.low.value() <= estimate.value.value() <= estimate.high.value()
+      and estimate.high.value() <= @ranking.sizes[index].value()
+  }
+
   var contributions = List<Estimate>()
 
   // Picking by size would never reach a small set, so each is sampled in turn.
@@ -112,39 +135,16 @@ pub fn Union.estimate_contributions(
   contributions
 }
 
-// The set at index `set` adds nothing, because the one at index `inside` has all of its members.
-pub data Redundancy { set: Int, inside: Int }
-
 // Lists the sets that are contained in another, in order. Of sets that are equal, it lists all but
 // the first. No `inside` is itself listed, so all of the listed sets can be deleted together.
 pub fn Union.redundant_sets<S: Drawable + Nestable>(self) -> List<Redundancy> {
-  var found = List<Redundancy>()
-  for set in 0..@sets.size {
-    inside = outermost_around(@sets, set)
-    if inside != set { found.push(Redundancy { set, inside }) }
-  }
-
-  found
-}
-
-// Returns a set that contains this one and that nothing supersedes, which may be this one. One pass
-// is enough, since a set that supersedes the answer would have superseded each earlier candidate.
-fn outermost_around<S: Nestable>(sets: [S], index: Int) -> Int {
-  var outermost = index
-  for other in 0..sets.size {
-    if supersedes(sets, other, outermost) { outermost = other }
-  }
-
-  outermost
-}
-
-// Whether one set contains another, and is either larger or listed earlier.
-fn supersedes<S: Nestable>(sets: [S], outer: Int, inner: Int) -> Bool {
-  sets[inner].is_inside(sets[outer]) and (outer < inner or not sets[outer].is_inside(sets[inner]))
+  nesting.find_redundant(@sets)
 }
 
 // A set that disowns its own draw has a bug, which would otherwise spoil the answers silently.
 fn Union.draw_from(self, index: Int, edit rng: Rng) -> S.Member {
+  claim @sets[index].has(result)
+
   member = @sets[index].draw(edit rng)
   if not @sets[index].has(member) {
     panic("set {index} drew a member that it says it doesn't have")
@@ -155,11 +155,26 @@ fn Union.draw_from(self, index: Int, edit rng: Rng) -> S.Member {
 
 // Whether a member of the set at this rank is in none of the sets that are ranked before it.
 fn Union.is_credited_to(self, rank: Int, member: S.Member) -> Bool {
+  proved require 0 <= rank < @sets.size and @sets[@ranking.order[rank]].has(member)
+  claim result == (@credited_rank(member) == rank)
+
   not @ranking.order[..rank].any(index => @sets[index].has(member))
 }
 
 // Whether a member of the set at this index is in no other set. The largest are the likeliest to
 // have it, so they're asked first.
 fn Union.is_only_in(self, index: Int, member: S.Member) -> Bool {
+  claim result == every other, set in @sets { other == index or not set.has(member) }
+
   not @ranking.order.any(other => other != index and @sets[other].has(member))
+}
+
+// The one rank from which a member's draw is accepted, however many sets have it.
+spec fn Union.credited_rank(self, member: S.Member) -> Int? {
+  claim (result is not none) == any set in @sets { set.has(member) }
+  claim if result is some(rank) {
+    0 <= rank < @sets.size and @sets[@ranking.order[rank]].has(member)
+  }
+
+  @ranking.order.find_where(index => @sets[index].has(member))
 }
