@@ -1,0 +1,56 @@
+// Runs each call on hundreds of huge sets, whose exact answers are known.
+import big { Nat }
+import overlap { Accuracy, Union }
+import random
+import overlap/assignments { PartialAssignment }
+
+const set_count = 300
+const fixed_count = 8
+const variable_count = set_count * fixed_count
+
+// Each set fixes variables of its own, so the sets are independent, and each has 1/256 of all
+// cases.
+fn independent_set(index: Int) -> PartialAssignment {
+  pairs = List.filled_by(fixed_count, at => (index * fixed_count + at, at % 2 == 0))
+  PartialAssignment(variable_count, pairs)
+}
+
+data Mismatch { what: Text, found: F64, expected: F64 }
+
+fn check_close(what: Str, found: F64, expected: F64, tolerance: F64) {
+  if (found - expected).abs() > tolerance { fail Mismatch { what, found, expected } }
+}
+
+// Returns the count divided by 2^bits.
+fn fraction(count: Nat, bits: Size) -> F64 {
+  whole = Nat.from_u64(1).shl(bits).to_integer()
+  count.to_integer().divide_to_float(whole) else panic("the count is far too large")
+}
+
+fn main() {
+  union = Union(List.filled_by(set_count, index => independent_set(index)))
+  var rng = random.new(1)
+  miss = 255.0 / 256.0
+  covered = 1.0 - miss.powi(set_count)
+  alone = miss.powi(set_count - 1)
+
+  total = union.estimate_size(edit rng)
+  check_close("total", fraction(total.value, variable_count), covered, 0.01 * covered)
+
+  for estimate in union.estimate_contributions(edit rng, Accuracy { error: 0.1, risk: 1e-6 }) {
+    check_close("contribution", fraction(estimate.value, variable_count - fixed_count), alone, 0.1)
+  }
+
+  // Without the correction for repeated coverage, 31% would be in just one set, and not 53%.
+  var in_one_set = 0
+  for _ in 0..10_000 {
+    values = union.draw(edit rng) else panic("the union isn't empty")
+    coverage = union.sets.count(set => set.has(values))
+    if coverage == 0 { panic("a draw is in no set") }
+    if coverage == 1 { in_one_set += 1 }
+  }
+
+  expected = F64(set_count) / 256.0 * alone / covered
+  check_close("draws in one set", F64(in_one_set) / 10_000.0, expected, 0.025)
+  if not union.redundant_sets().is_empty() { panic("an independent set is called redundant") }
+}
