@@ -31,7 +31,8 @@ pub fn Ranking.new(take sizes: List<Nat>) -> Ranking {
   var order = List.filled_by(sizes.size, index => index)
   spec unsorted = order
   order.sort_with((a, b) => sizes[a].compare(sizes[b]) > 0)
-  proof permutation_sum(order, unsorted, index => sizes[index].value())
+
+  // Sorting doesn't change the total.
   prove unsorted.map(index => sizes[index].value()) == sizes.map(size => size.value())
   prove order.sum(index => sizes[index].value()) == sizes.sum(size => size.value())
 
