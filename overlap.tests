@@ -64,6 +64,28 @@ test "a member of many sets is drawn no more often than a member of one" {
   expect is_uniform(frequencies(drawn(union, 14_000)), 7)
 }
 
+// The 300 members below 0, which every Petal shares, and one of its own.
+data Petal { own: Size }
+
+Petal is Drawable {
+  Member = Int
+
+  fn size(self) -> Nat { nat(301) }
+  fn has(self, member: Int) -> Bool { -300 <= member < 0 or member == @own }
+
+  fn draw(self, edit rng: Rng) -> Int {
+    member = rng.between(-300, 0)
+    if member == 0 { @own } else { member }
+  }
+}
+
+// The shared members are half of this union, and only one try in 150 is accepted.
+fn flower() -> Union<Petal> { Union(List.filled_by(300, own => Petal { own })) }
+
+test "a member of hundreds of sets has no advantage, though a draw takes hundreds of tries" {
+  expect is_plausible(drawn(flower(), 1000).count(member => member < 0), 1000, 0.5)
+}
+
 test "overlapping boxes are drawn uniformly" {
   union = Union([Box([(0, 2), (0, 2)]), Box([(1, 3), (1, 3)]), Box([(2, 2), (0, 4)])])
   expect is_uniform(frequencies(drawn(union, 15_000)), 15)

@@ -1,9 +1,60 @@
-// This file is only here for its proofs. It states the rules on redundancy for each built-in kind
-// of set, in terms of the sets' members.
+// This file is only here for its proofs. It states the rules that have to be proved for one kind of
+// set at a time: those about a set's members, and those about the calls that a Union makes, which
+// the prover can't follow through a kind that it doesn't know.
+import random { Rng }
 import ./assignments { PartialAssignment }
 import ./boxes { Box }
 import ./nesting { is_reported }
-import ./overlap { Redundancy, Union }
+import ./overlap { Drawable, Redundancy, Union }
+import ./ranking { Ranking }
+
+// These two have the generic functions below proved for each built-in kind.
+pub fn sample_boxes(union: Union<Box>, edit rng: Rng) { _ = draw(union, edit rng) }
+
+pub fn sample_assignments(union: Union<PartialAssignment>, edit rng: Rng) {
+  _ = draw(union, edit rng)
+}
+
+// A *try* picks a set by size, draws a member of it, and tests whether that member is credited to
+// it. Every member of the union has the same chance of passing, so the first to pass is uniform.
+fn draw<S: Drawable of Copy>(union: Union<S>, edit rng: Rng) -> S.Member? {
+  // Each try picks among all of the sets, and only starts if every earlier one was refused.
+  claim before Ranking.pick_from(_, first) {
+    first == 0 and is_between_tries() and Union.is_credited_to never returned true
+  }
+
+  claim before Union.draw_from(_, index) { is_newly_picked(index) }
+  claim before Union<S>.is_credited_to(_, rank, member) { is_newly_drawn<S>(rank, member) }
+
+  // However many tries it takes, the member that's returned has passed.
+  claim if result is some(member) {
+    last Union<S>.is_credited_to(_, _, tested) returned true and identical(tested, member)
+  }
+
+  union.draw(edit rng)
+}
+
+// Every pick so far has led to one draw and one test.
+spec fn is_between_tries() -> Bool {
+  Ranking.pick_from.calls.size == Union.draw_from.calls.size
+    and Union.draw_from.calls.size == Union.is_credited_to.calls.size
+}
+
+// This set won the latest pick, which hasn't been used yet.
+spec fn is_newly_picked(index: Int) -> Bool {
+  Ranking.pick_from.calls.size == Union.draw_from.calls.size + 1
+    and last Ranking.pick_from(lottery) returned some(rank)
+    and index == lottery.order[rank]
+}
+
+// This rank and member are the latest pick and draw, which haven't been tested yet.
+spec fn is_newly_drawn<S: Drawable of Copy>(rank: Int, member: S.Member) -> Bool {
+  Union.draw_from.calls.size == Union.is_credited_to.calls.size + 1
+    and last Ranking.pick_from returned some(picked)
+    and picked == rank
+    and last Union<S>.draw_from returned drawn
+    and identical(drawn, member)
+}
 
 pub fn redundant_boxes(union: Union<Box>) -> List<Redundancy> {
   spec sets = union.sets
