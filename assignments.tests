@@ -44,6 +44,15 @@ test "variables beyond the first 64 get fair flips of their own" {
   }
 }
 
+test "each of 10,000 free variables is true about half the time" {
+  set = PartialAssignment(10_000, [])
+  var rng = random.new(3)
+  draws = List.filled_by(100, _ => set.draw(edit rng))
+  for variable in 0..10_000 {
+    expect is_plausible(draws.count(values => values[variable]), 100, 0.5)
+  }
+}
+
 test "one wrong variable among many is noticed, wherever it is" {
   set = PartialAssignment(20, List.filled_by(20, variable => (variable, true)))
   var values = List.filled(20, true)

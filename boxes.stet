@@ -129,6 +129,13 @@ fn Side.size(self) -> Nat {
 fn Side.draw(self, edit rng: Rng) -> Int {
   claim @low <= result <= @high
 
+  // The coordinate is the generator's choice from the whole side, or else from all Ints.
+  claim if @span() < Int.max_value() {
+    last Rng.between(_, @low, @high) returned chosen and result == chosen
+  } else {
+    last Rng.next returned bits and result == Int.wrap(bits)
+  }
+
   if @span() < Int.max_value() { return rng.between(@low, @high) }
 
   // This side is too long for `between`. It has at least half of all Ints, so few tries are needed.

@@ -41,3 +41,13 @@ test "a side with more values than an Int can count is drawn evenly" {
   expect is_plausible(points.count(point => point[0] < 0), 6000, 1.0 / 2.0)
   expect is_plausible(points.count(point => point[1] < 0), 6000, 1.0 / 3.0)
 }
+
+test "every bit of a long side's coordinate is random, on either side of 2^63 values" {
+  high = each((1 << 62) - 2, (1 << 62) - 1, 1 << 62)
+  box = Box([(-(1 << 62), high)])
+  var rng = random.new(3)
+  points = List.filled_by(1000, _ => box.draw(edit rng))
+  for bit in 0..64 {
+    expect is_plausible(points.count(point => ((point[0] >> bit) & 1) == 1), 1000, 0.5)
+  }
+}

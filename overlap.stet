@@ -45,6 +45,8 @@ pub trait Nestable {
 // Returns a number from 0 to `limit - 1`, each equally likely, for a set of your own to draw with.
 pub fn random_below(limit: Nat, edit rng: Rng) -> Nat {
   require not limit.is_zero()
+  claim result.value() < limit.value()
+  claim last ranking.random_below(limit) returned number and number == result
 
   ranking.random_below(limit, edit rng)
 }

@@ -103,6 +103,12 @@ test "the overlap of two huge sets gets only its share of the draws" {
   expect is_plausible(draws.count(values => values[0] and values[1099]), 3000, 1.0 / 3.0)
 }
 
+test "a set of the caller's own can draw evenly with random_below" {
+  var rng = random.new(1)
+  numbers = List.filled_by(6000, _ => int(random_below(nat(6), edit rng)))
+  expect numbers.max() == 5 and is_uniform(frequencies(numbers), 6)
+}
+
 // With a risk this low, a test that fails has found a bug and not bad luck.
 const rough = Accuracy { error: 0.2, risk: 1e-12 }
 

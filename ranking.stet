@@ -55,6 +55,13 @@ pub fn Ranking.pick_from(self, first: Size, edit rng: Rng) -> Int? {
     first <= rank < @order.size and @sizes[@order[rank]].value() > 0
   }
 
+  // One ticket is drawn from all of theirs, and its holder wins.
+  claim before random_below(limit) { limit == @tickets_from[first] and random_below never called }
+  claim if result is some(rank) {
+    last random_below returned ticket
+      and @tickets_from[rank + 1].value() <= ticket.value() < @tickets_from[rank].value()
+  }
+
   if @tickets_from[first].is_zero() { return none }
   @holder_of(random_below(@tickets_from[first], edit rng))
 }
@@ -75,6 +82,12 @@ fn Ranking.holder_of(self, ticket: Nat) -> Int {
 pub fn random_below(limit: Nat, edit rng: Rng) -> Nat {
   require not limit.is_zero()
   claim result.value() < limit.value()
+
+  // It returns the first candidate that's below the limit, unchanged.
+  claim last Nat.from_limbs returned candidate and candidate == result
+  claim before Nat.from_limbs(_) {
+    every Nat.from_limbs returned earlier { earlier.value() >= limit.value() }
+  }
 
   // A candidate has as many bits as the limit, so at least half of them are accepted.
   limb_count = limit.limbs.size

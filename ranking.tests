@@ -55,3 +55,13 @@ test "both ends of a number below a large limit are random" {
 
   expect is_uniform(counts.values(), 6)
 }
+
+test "every bit of a number below a large limit is a fair flip of its own" {
+  var rng = random.new(5)
+  numbers = List.filled_by(1000, _ => random_below(nat(3).shl(400), edit rng))
+  for bit in 0..400 {
+    repeats = numbers.count(number => number.has_bit(bit) == number.has_bit((bit + 64) % 400))
+    expect is_plausible(numbers.count(number => number.has_bit(bit)), 1000, 0.5)
+    expect is_plausible(repeats, 1000, 0.5)
+  }
+}
