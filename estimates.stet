@@ -44,28 +44,45 @@ pub fn estimate_count(
   claim certain.value() <= result.low.value() <= result.value.value() <= result.high.value()
   claim result.high.value() <= certain.value() + candidates.value()
 
+  // Each round counts every trial so far, and takes its own share of the risk.
+  claim before Tally.estimate(tally, base, sampled, limit) {
+    base == certain
+      and sampled == candidates
+      and tally.trials == run_trial.calls.size
+      and tally.hits == run_trial.calls.count(call => call.result == true)
+      and identical(limit, surprise_limit(risk, Tally.estimate.calls.size + 1))
+  } except [trial, is_enough]
+
+  claim if candidates.is_zero() {
+    result == Estimate.exactly(certain)
+  } else {
+    last Tally.estimate returned estimate and result == estimate
+  } except [trial, is_enough]
+
   if candidates.is_zero() { return Estimate.exactly(certain) }
 
   var hits = 0, trials = 0, round = 1
   loop {
+    invariant round == Tally.estimate.calls.size + 1 and trials == run_trial.calls.size
+    invariant hits == run_trial.calls.count(call => call.result == true)
+
     new_trials = max(trials, first_round_trials)
-    for _ in 0..new_trials {
-      if trial() { hits += 1 }
+    for done in 0..new_trials {
+      invariant trials + done == run_trial.calls.size
+      invariant hits == run_trial.calls.count(call => call.result == true)
+
+      if run_trial(trial) { hits += 1 }
     }
 
     trials += new_trials
-    (fewest, most) = Tally { hits, trials }.plausible_hits(surprise_limit(risk, round))
-    estimate = Estimate {
-      value: certain.add(share_of(candidates, hits, trials)),
-      low: certain.add(share_of(candidates, fewest, trials)),
-      high: certain.add(share_of(candidates, most, trials)),
-      trials,
-    }
-
+    estimate = Tally { hits, trials }.estimate(certain, candidates, surprise_limit(risk, round))
     if is_enough(estimate) { return estimate }
     round += 1
   }
 }
+
+// A claim can't count the calls of a parameter, so it counts these.
+fn run_trial(trial: fn() -> Bool) -> Bool { trial() }
 
 // Any round may turn out to be the last, so the rounds have to share the risk. Round r gets
 // 1 / (r (r + 1)) of it, which adds up to 1, and splits that between the two ends of its range.
@@ -76,10 +93,34 @@ fn surprise_limit(risk: Fraction, round: Int) -> F64 {
 
 data Tally { hits: Int, trials: Int } where 0 <= hits <= trials
 
+// Scales the hits, and the range of plausible ones, up to all of the candidates.
+fn Tally.estimate(self, certain: Nat, candidates: Nat, limit: F64) -> Estimate {
+  require @trials > 0
+  spec plausible = @plausible_hits(limit)
+  claim result.value.value() == certain.value() + share_of(candidates, @hits, @trials).value()
+  claim result.low.value() == certain.value() + share_of(candidates, plausible.0, @trials).value()
+  claim result.high.value() == certain.value() + share_of(candidates, plausible.1, @trials).value()
+  claim result.trials == @trials
+  claim certain.value() <= result.low.value() <= result.value.value() <= result.high.value()
+  claim result.high.value() <= certain.value() + candidates.value()
+
+  (fewest, most) = @plausible_hits(limit)
+  Estimate {
+    value: certain.add(share_of(candidates, @hits, @trials)),
+    low: certain.add(share_of(candidates, fewest, @trials)),
+    high: certain.add(share_of(candidates, most, @trials)),
+    trials: @trials,
+  }
+}
+
 // Returns the lowest and highest numbers of hits that these trials could have on average, given
 // what was seen. Both are rounded outward.
 fn Tally.plausible_hits(self, limit: F64) -> (Int, Int) {
   claim 0 <= result.0 <= @hits <= result.1 <= @trials
+
+  // Each end is as far out as it can go, or else is already too surprising to believe.
+  claim result.0 == 0 or not (@surprise(result.0) < limit)
+  claim result.1 == @trials or not (@surprise(result.1) < limit)
 
   misses = @trials - @hits
   below = @hits.partition_point(gap => @surprise(@hits - gap) < limit)

@@ -1,5 +1,5 @@
 import random
-import ./helpers { nat }
+import ./helpers { chance_of_fluke, nat, ratio }
 
 expect share_of(nat(10), 1, 3) == nat(3) and share_of(nat(10), 2, 3) == nat(7)
 expect rounded(nat(999_999_999)) == "999999999"
@@ -63,4 +63,52 @@ test "the trials go on until the estimate is good enough" {
 
   expect estimate.trials > first_round_trials and estimate.is_within(0.02, estimate.low)
   expect estimate.low.compare(nat(2000)) <= 0 and estimate.high.compare(nat(2000)) >= 0
+}
+
+// This many candidates divide evenly among any round's trials, so nothing is rounded.
+const many = nat(1 << 40)
+
+// The estimates of a call's first ten rounds, when every fourth trial is a hit.
+fn ten_rounds(risk: Fraction) -> List<Estimate> {
+  var trials = 0, rounds = List<Estimate>()
+  _ = estimate_count(
+    nat(0),
+    many,
+    risk,
+    () => {
+      trials += 1
+      trials % 4 == 0
+    },
+    so_far => {
+      rounds.push(so_far)
+      rounds.size == 10
+    },
+  )
+
+  rounds
+}
+
+test "the ranges of all of a call's rounds together stay within the risk" {
+  risk = each(0.5, 0.01, 1e-30)
+  var spent = 0.0
+  for estimate in ten_rounds(risk) {
+    expect ratio(estimate.value, many) == 0.25
+    for end in [estimate.low, estimate.high] {
+      spent += chance_of_fluke(0.25, ratio(end, many), estimate.trials)
+    }
+  }
+
+  expect spent <= risk
+}
+
+test "each round's range is the narrowest that its share of the risk allows" {
+  risk = each(0.5, 0.01, 1e-30)
+  for earlier, estimate in ten_rounds(risk) {
+    share = risk / F64(2 * (earlier + 1) * (earlier + 2))
+    one_hit = 1.0 / F64(estimate.trials)
+    for (end, inward) in [(estimate.low, one_hit), (estimate.high, -one_hit)] {
+      expect chance_of_fluke(0.25, ratio(end, many), estimate.trials) <= share
+      expect chance_of_fluke(0.25, ratio(end, many) + inward, estimate.trials) > share
+    }
+  }
 }

@@ -21,3 +21,10 @@ pub fn is_uniform(counts: [Int], value_count: Int) -> Bool {
   counts.size == value_count
     and counts.all(count => is_plausible(count, draws, 1.0 / F64(value_count)))
 }
+
+// The Chernoff bound on the chance of a hit rate as far off as `seen`, if the true one is `rate`.
+// It's written apart from the code's own, so that one slip can't change both.
+pub fn chance_of_fluke(seen: F64, rate: F64, trials: Int) -> F64 {
+  per_trial = (rate / seen).pow(seen) * ((1.0 - rate) / (1.0 - seen)).pow(1.0 - seen)
+  per_trial.pow(F64(trials))
+}
