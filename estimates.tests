@@ -14,6 +14,22 @@ test "both ends of the range have to be within the error" {
   expect estimate.is_within(0.1, nat(100)) and not estimate.is_within(0.1, nat(99))
 }
 
+test "the error is judged exactly, however large the counts are" (gap: u8, scale: u16, parts: u8) {
+  shift = each(0, 60, 10_000)
+  error = (F64(parts) + 1.0) / 4096.0
+  estimate = Estimate { value: nat(0), low: nat(0), high: nat(gap).shl(shift), trials: 256 }
+  is_close_enough = Int(gap) * 4096 <= (Int(parts) + 1) * scale
+  expect estimate.is_within(error, nat(scale).shl(shift)) == is_close_enough
+}
+
+test "a range that's only just too wide isn't within the error" {
+  (error, scale) = each((0.5, 2), (0.01, 100), (1e-12, 1_000_000_000_000))
+  unit = nat(1).shl(each(0, 10_000))
+  estimate = Estimate { value: unit, low: nat(0), high: unit, trials: 256 }
+  expect estimate.is_within(error, unit.mul(nat(scale)))
+  expect not estimate.is_within(error, unit.mul(nat(scale - 1)))
+}
+
 // The exact chance of this many hits, from the binomial distribution.
 fn chance_of(tally: Tally, rate: F64) -> F64 {
   var ways = 1.0

@@ -89,6 +89,9 @@ pub fn Union.estimate_size(self, edit rng: Rng, accuracy: Accuracy = Accuracy {}
   claim result.low.value() <= result.value.value() <= result.high.value()
   claim result.high.value() <= @ranking.sizes.sum(size => size.value())
 
+  // The error is measured against the low end, so it holds wherever in the range the truth is.
+  claim result.is_within(accuracy.error, result.low)
+
   largest = @ranking.order.first() else return Estimate.exactly(Nat.zero())
 
   // All of the largest set is credited to it, so only the others are sampled. That keeps the
@@ -117,6 +120,10 @@ pub fn Union.estimate_contributions(
   claim every index, estimate in result {
     estimate.low.value() <= estimate.value.value() <= estimate.high.value()
       and estimate.high.value() <= @ranking.sizes[index].value()
+  }
+
+  claim every index, estimate in result {
+    estimate.is_within(accuracy.error, @ranking.sizes[index])
   }
 
   var contributions = List<Estimate>()

@@ -3,7 +3,7 @@ import sim
 import tasks
 import ./assignments { PartialAssignment }
 import ./boxes { Box }
-import ./helpers { int, is_plausible, is_uniform, nat, ratio }
+import ./helpers { chance_of_fluke, int, is_plausible, is_uniform, nat, ratio }
 
 // A set of the caller's own, which is small enough to list, and may be empty.
 data Listed { members: List<Int> }
@@ -187,6 +187,36 @@ test "a tiny set beside huge ones still gets a good estimate" {
   expect (ratio(values[1], nat(4).shl(120)) - 0.5).abs() <= 0.01
   expect (ratio(values[2], nat(2).shl(120)) - 0.5).abs() <= 0.01
   expect values[3] == nat(0)
+}
+
+// Two sets of 2^40 members, which have this many in common.
+fn overlapping_pair(common: Int) -> Union<Box> {
+  Union([Box([(1, 1 << 40)]), Box([((1 << 40) - common + 1, (1 << 41) - common)])])
+}
+
+// Every trial was a hit, so only the low end can be wrong. It may have half of the risk, and the
+// other rounds take some of that.
+fn expect_risk_of(lowest_rate: F64, trials: Int, risk: Fraction) {
+  expect risk / 2000.0 < chance_of_fluke(1.0, lowest_rate, trials) <= risk / 2.0
+}
+
+test "the size estimate has the error and the risk that were asked for" {
+  accuracy = Accuracy { error: each(0.3, 0.002), risk: each(0.9, 1e-6, 1e-30) }
+  var rng = random.new(1)
+  estimate = overlapping_pair(0).estimate_size(edit rng, accuracy)
+  expect estimate.value == nat(1 << 41)
+  expect ratio(estimate.value, estimate.low) <= 1.0 + accuracy.error
+  expect_risk_of(ratio(estimate.low, nat(1 << 40)) - 1.0, estimate.trials, accuracy.risk)
+}
+
+test "each contribution has the error and the risk that were asked for" {
+  accuracy = Accuracy { error: each(0.3, 0.002), risk: each(0.9, 1e-6, 1e-30) }
+  var rng = random.new(1)
+  for estimate in overlapping_pair(0).estimate_contributions(edit rng, accuracy) {
+    expect estimate.value == nat(1 << 40)
+    expect ratio(estimate.low, estimate.value) >= 1.0 - accuracy.error
+    expect_risk_of(ratio(estimate.low, estimate.value), estimate.trials, accuracy.risk)
+  }
 }
 
 test "a box is reported with an outermost box around it, and the first of two copies is kept" {

@@ -4,15 +4,22 @@
 import random { Rng }
 import ./assignments { PartialAssignment }
 import ./boxes { Box }
+import ./estimates { estimate_count }
 import ./nesting { is_reported }
-import ./overlap { Drawable, Redundancy, Union }
+import ./overlap { Accuracy, Drawable, Estimate, Redundancy, Union }
 import ./ranking { Ranking }
 
 // These two have the generic functions below proved for each built-in kind.
-pub fn sample_boxes(union: Union<Box>, edit rng: Rng) { _ = draw(union, edit rng) }
-
-pub fn sample_assignments(union: Union<PartialAssignment>, edit rng: Rng) {
+pub fn sample_boxes(union: Union<Box>, edit rng: Rng, accuracy: Accuracy) {
   _ = draw(union, edit rng)
+  _ = size(union, edit rng, accuracy)
+  _ = contributions(union, edit rng, accuracy)
+}
+
+pub fn sample_assignments(union: Union<PartialAssignment>, edit rng: Rng, accuracy: Accuracy) {
+  _ = draw(union, edit rng)
+  _ = size(union, edit rng, accuracy)
+  _ = contributions(union, edit rng, accuracy)
 }
 
 // A *try* picks a set by size, draws a member of it, and tests whether that member is credited to
@@ -32,6 +39,25 @@ fn draw<S: Drawable of Copy>(union: Union<S>, edit rng: Rng) -> S.Member? {
   }
 
   union.draw(edit rng)
+}
+
+fn size<S: Drawable of Copy>(union: Union<S>, edit rng: Rng, accuracy: Accuracy) -> Estimate {
+  // The answer is a single count, which is made at the caller's risk.
+  claim before estimate_count(_, _, risk) { risk == accuracy.risk and estimate_count never called }
+  claim if not union.sets.is_empty() { last estimate_count returned count and result == count }
+
+  union.estimate_size(edit rng, accuracy)
+}
+
+fn contributions<S: Drawable of Copy>(
+  union: Union<S>,
+  edit rng: Rng,
+  accuracy: Accuracy,
+) -> List<Estimate> {
+  // Each set's count is made at the caller's risk.
+  claim before estimate_count(_, _, risk) { risk == accuracy.risk }
+
+  union.estimate_contributions(edit rng, accuracy)
 }
 
 // Every pick so far has led to one draw and one test.
