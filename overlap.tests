@@ -219,6 +219,18 @@ test "each contribution has the error and the risk that were asked for" {
   }
 }
 
+expect Accuracy {} == Accuracy { error: 0.01, risk: 0.01 }
+
+// The error only decides which round is the last, so it takes many overlaps to see a small change.
+test "by default the risk is 1%, and the error is 1% for the size and 5% for contributions" {
+  union = overlapping_pair(each(0..=32) << 34)
+  var rng = random.new(1), twin = random.new(1)
+  expect union.estimate_size(edit rng)
+    == union.estimate_size(edit twin, Accuracy { error: 0.01, risk: 0.01 })
+  expect union.estimate_contributions(edit rng)
+    == union.estimate_contributions(edit twin, Accuracy { error: 0.05, risk: 0.01 })
+}
+
 test "a box is reported with an outermost box around it, and the first of two copies is kept" {
   union = Union([Box([(3, 4)]), Box([(2, 5)]), Box([(1, 6)]), Box([(5, 9)]), Box([(1, 6)])])
   expect union.redundant_sets().map(found => (found.set, found.inside)) == [(0, 2), (1, 2), (4, 2)]

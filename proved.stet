@@ -14,12 +14,16 @@ pub fn sample_boxes(union: Union<Box>, edit rng: Rng, accuracy: Accuracy) {
   _ = draw(union, edit rng)
   _ = size(union, edit rng, accuracy)
   _ = contributions(union, edit rng, accuracy)
+  _ = default_size(union, edit rng)
+  _ = default_contributions(union, edit rng)
 }
 
 pub fn sample_assignments(union: Union<PartialAssignment>, edit rng: Rng, accuracy: Accuracy) {
   _ = draw(union, edit rng)
   _ = size(union, edit rng, accuracy)
   _ = contributions(union, edit rng, accuracy)
+  _ = default_size(union, edit rng)
+  _ = default_contributions(union, edit rng)
 }
 
 // A *try* picks a set by size, draws a member of it, and tests whether that member is credited to
@@ -58,6 +62,19 @@ fn contributions<S: Drawable of Copy>(
   claim before estimate_count(_, _, risk) { risk == accuracy.risk }
 
   union.estimate_contributions(edit rng, accuracy)
+}
+
+// These two have the defaults that README.md promises.
+fn default_size<S: Drawable>(union: Union<S>, edit rng: Rng) -> Estimate {
+  claim before Union.estimate_size(_, _, used) { used.error == 0.01 and used.risk == 0.01 }
+
+  union.estimate_size(edit rng)
+}
+
+fn default_contributions<S: Drawable>(union: Union<S>, edit rng: Rng) -> List<Estimate> {
+  claim before Union.estimate_contributions(_, _, used) { used.error == 0.05 and used.risk == 0.01 }
+
+  union.estimate_contributions(edit rng)
 }
 
 // Every pick so far has led to one draw and one test.
