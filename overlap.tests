@@ -189,6 +189,20 @@ test "a tiny set beside huge ones still gets a good estimate" {
   expect values[3] == nat(0)
 }
 
+test "the size of hundreds of sets is close, though nearly every trial misses" {
+  var rng = random.new(1)
+  estimate = flower().estimate_size(edit rng, Accuracy { error: 0.2, risk: 1e-4 })
+  expect int(estimate.low) <= 600 <= int(estimate.high) and (int(estimate.value) - 600).abs() <= 120
+}
+
+test "the last of 600 sets gets the right contribution, as the first does" {
+  // Of every three sets, the first two are equal and the third is apart.
+  union = union_of(List.filled_by(600, index => [if index % 3 == 1 { index - 1 } else { index }]))
+  var rng = random.new(1)
+  contributions = union.estimate_contributions(edit rng).map(estimate => int(estimate.value))
+  expect contributions == List.filled_by(600, index => if index % 3 == 2 { 1 } else { 0 })
+}
+
 // Two sets of 2^40 members, which have this many in common.
 fn overlapping_pair(common: Int) -> Union<Box> {
   Union([Box([(1, 1 << 40)]), Box([((1 << 40) - common + 1, (1 << 41) - common)])])
@@ -296,4 +310,18 @@ Faulty is Drawable {
 test "a set that draws outside itself is caught" {
   sim.allow_panics(1)
   expect tasks.isolated(() => drawn(Union([Faulty {}]), 1)) fails tasks.StopReport { .. }
+}
+
+test "a set that draws outside itself is caught by both estimates" {
+  sim.allow_panics(1)
+  union = Union([Faulty {}, Faulty {}])
+  wants_size = each(true, false)
+  expect tasks.isolated(() => {
+    var rng = random.new(1)
+    if wants_size {
+      _ = union.estimate_size(edit rng)
+    } else {
+      _ = union.estimate_contributions(edit rng)
+    }
+  }) fails tasks.StopReport { .. }
 }

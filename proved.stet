@@ -34,8 +34,16 @@ fn draw<S: Drawable of Copy>(union: Union<S>, edit rng: Rng) -> S.Member? {
     first == 0 and is_between_tries() and Union.is_credited_to never returned true
   }
 
-  claim before Union.draw_from(_, index) { is_newly_picked(index) }
-  claim before Union<S>.is_credited_to(_, rank, member) { is_newly_drawn<S>(rank, member) }
+  // Each pick gets one draw, from the set that won, and each draw gets one test.
+  claim before Union.draw_from(_, index) {
+    won_latest_pick(index) and Ranking.pick_from.calls.size == Union.draw_from.calls.size + 1
+  }
+
+  claim before Union<S>.is_credited_to(_, rank, member) {
+    is_latest_pick(rank)
+      and is_latest_draw<S>(member)
+      and Union.draw_from.calls.size == Union.is_credited_to.calls.size + 1
+  }
 
   // However many tries it takes, the member that's returned has passed.
   claim if result is some(member) {
@@ -50,6 +58,18 @@ fn size<S: Drawable of Copy>(union: Union<S>, edit rng: Rng, accuracy: Accuracy)
   claim before estimate_count(_, _, risk) { risk == accuracy.risk and estimate_count never called }
   claim if not union.sets.is_empty() { last estimate_count returned count and result == count }
 
+  // A trial is a try that leaves out the largest set, and it's a hit if the member passes.
+  claim before Ranking.pick_from(_, first) { first == 1 }
+  claim before Union.draw_from(_, index) { won_latest_pick(index) }
+  claim before Union<S>.is_credited_to(_, rank, member) {
+    is_latest_pick(rank) and is_latest_draw<S>(member)
+  }
+
+  // This looks back from each trial at the one before, so it doesn't cover the very last.
+  claim before estimates.run_trial {
+    (last estimates.run_trial returned true) == (last Union.is_credited_to returned true)
+  }
+
   union.estimate_size(edit rng, accuracy)
 }
 
@@ -60,6 +80,14 @@ fn contributions<S: Drawable of Copy>(
 ) -> List<Estimate> {
   // Each set's count is made at the caller's risk.
   claim before estimate_count(_, _, risk) { risk == accuracy.risk }
+  claim result.size == estimate_count.calls.size
+    and every index, call in estimate_count.calls { call.result == result[index] }
+
+  // A trial draws from the set that's being counted, and asks whether another has that member.
+  claim before Union.draw_from(_, index) { index == estimate_count.calls.size }
+  claim before Union<S>.is_only_in(_, index, member) {
+    index == estimate_count.calls.size and is_latest_draw<S>(member)
+  }
 
   union.estimate_contributions(edit rng, accuracy)
 }
@@ -83,20 +111,16 @@ spec fn is_between_tries() -> Bool {
     and Union.draw_from.calls.size == Union.is_credited_to.calls.size
 }
 
-// This set won the latest pick, which hasn't been used yet.
-spec fn is_newly_picked(index: Int) -> Bool {
-  Ranking.pick_from.calls.size == Union.draw_from.calls.size + 1
-    and last Ranking.pick_from(lottery) returned some(rank)
-    and index == lottery.order[rank]
+spec fn won_latest_pick(index: Int) -> Bool {
+  last Ranking.pick_from(lottery) returned some(rank) and index == lottery.order[rank]
 }
 
-// This rank and member are the latest pick and draw, which haven't been tested yet.
-spec fn is_newly_drawn<S: Drawable of Copy>(rank: Int, member: S.Member) -> Bool {
-  Union.draw_from.calls.size == Union.is_credited_to.calls.size + 1
-    and last Ranking.pick_from returned some(picked)
-    and picked == rank
-    and last Union<S>.draw_from returned drawn
-    and identical(drawn, member)
+spec fn is_latest_pick(rank: Int) -> Bool {
+  last Ranking.pick_from returned some(picked) and picked == rank
+}
+
+spec fn is_latest_draw<S: Drawable of Copy>(member: S.Member) -> Bool {
+  last Union<S>.draw_from returned drawn and identical(drawn, member)
 }
 
 pub fn redundant_boxes(union: Union<Box>) -> List<Redundancy> {
