@@ -27,7 +27,7 @@ fn fraction(count: Nat, bits: Size) -> F64 {
   count.to_integer().divide_to_float(whole) else panic("the count is far too large")
 }
 
-fn main() {
+fn check_independent_sets() {
   union = Union(List.filled_by(set_count, index => independent_set(index)))
   var rng = random.new(1)
   miss = 255.0 / 256.0
@@ -53,4 +53,28 @@ fn main() {
   expected = F64(set_count) / 256.0 * alone / covered
   check_close("draws in one set", F64(in_one_set) / 10_000.0, expected, 0.025)
   if not union.redundant_sets().is_empty() { panic("an independent set is called redundant") }
+}
+
+// One set has the cases where variable 0 is false. Each other case is in about 150 of the rest.
+fn check_heavy_overlap() {
+  union = Union(List.filled_by(set_count, index => {
+    PartialAssignment(variable_count, [(0, index > 0), (index, index > 0)])
+  }))
+
+  var rng = random.new(2)
+  total = union.estimate_size(edit rng, Accuracy { error: 0.1, risk: 1e-6 })
+  check_close("heavily covered total", fraction(total.value, variable_count), 1.0, 0.1)
+
+  var in_many_sets = 0
+  for _ in 0..2500 {
+    values = union.draw(edit rng) else panic("the union isn't empty")
+    if values[0] { in_many_sets += 1 }
+  }
+
+  check_close("draws in many sets", F64(in_many_sets) / 2500.0, 0.5, 0.05)
+}
+
+fn main() {
+  check_independent_sets()
+  check_heavy_overlap()
 }
