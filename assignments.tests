@@ -9,6 +9,8 @@ expect PartialAssignment(1000, [(999, true)]).size() == nat(2).pow(999)
 expect PartialAssignment(5, [(5, true)]) fails :out_of_range(5)
 expect PartialAssignment(5, [(-1, true)]) fails :out_of_range(-1)
 expect PartialAssignment(5, [(2, true), (0, true), (2, false)]) fails :contradicted(2)
+expect "{BadVariable.out_of_range(5)}" == "there's no variable 5"
+expect "{BadVariable.contradicted(2)}" == "variable 2 is fixed as both true and false"
 
 test "a member agrees with every fixed variable, and has a value for each of the others" {
   set = PartialAssignment(3, [(0, true), (2, false)])

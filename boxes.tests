@@ -8,6 +8,7 @@ expect Box([(7, 7)]).size() == nat(1)
 expect Box([]).size() == nat(1)
 expect Box([every_int, every_int, every_int]).size() == nat(2).pow(192)
 expect Box([(0, 1), (5, 4)]) fails BackwardSide { axis: 1 }
+expect "{BackwardSide { axis: 1 }}" == "side 1 of the box ends before it starts"
 
 test "a box has its corners, and nothing beyond them" {
   box = Box([(1, 3), (-2, 2)])

@@ -6,6 +6,7 @@ expect rounded(nat(999_999_999)) == "999999999"
 expect rounded(nat(1_234_499_999)) == "1.234e9" and rounded(nat(1_234_500_000)) == "1.235e9"
 expect rounded(nat(99_995_000_000)) == "1.000e11"
 expect rounded(nat(2).pow(2000)) == "1.148e602"
+expect rounded(nat(2).pow(20_000)) == "3.980e6020"
 expect "{Estimate { value: nat(7), low: nat(6), high: nat(9), trials: 256 }}" == "7 (6 to 9)"
 
 test "both ends of the range have to be within the error" {
