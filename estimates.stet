@@ -82,7 +82,7 @@ pub fn estimate_count(
 }
 
 // A claim can't count the calls of a parameter, so it counts these.
-fn run_trial(trial: fn() -> Bool) -> Bool { trial() }
+inline fn run_trial(trial: fn() -> Bool) -> Bool { trial() }
 
 // Any round may turn out to be the last, so the rounds have to share the risk. Round r gets
 // 1 / (r (r + 1)) of it, which adds up to 1, and splits that between the two ends of its range.
