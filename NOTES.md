@@ -9,7 +9,7 @@
 1. Every draw belongs to at least one of my sets.
 2. Every covered case is as likely to be drawn as any other, however many sets cover it.
 3. The estimated total is never below my largest set, or above the sum of all of them.
-4. An estimate is as close to the truth as I asked, as often as I asked, however large the sets are.
+4. An estimate is as close to the truth as I asked, as often as I asked, however large the sets are. If I don't ask, the risk is 1%, and the error is 1% for the size and 5% for a contribution.
 5. A built-in set that's contained in another is reported as redundant.
 6. If I delete every set that's reported as redundant, I lose no case.
 

@@ -43,7 +43,7 @@ demo/main.stet does the same for a firewall's rules.
 | `estimate_contributions(edit rng)` | For each set, an `Estimate` of the members that no other set has. By default it's within 5% of *that set's size*, so 0 means "few or none". |
 | `redundant_sets()` | Each set that's inside another, and which one. This is exact. The first of several equal sets is kept, so you can delete all that are reported. |
 
-An `Estimate` has a `value`, and a range from `low` to `high`. By default, each has at most a 1% risk that the truth is outside its range. To choose the error and the risk, pass `Accuracy { error: 0.001, risk: 1e-9 }` after the generator. Halving the error can take four times as long, but a lower risk costs little.
+An `Estimate` has a `value`, and a range from `low` to `high`. By default, each has at most a 1% risk that the truth is outside its range. To choose the error and the risk, pass `Accuracy { error: 0.001, risk: 1e-9 }` after the generator. A field that you leave out of it is 0.01, even for contributions. Halving the error can take four times as long, but a lower risk costs little.
 
 ## Kinds of set
 - **`Box([(0, 9), (-5, 5)])`**, from overlap/boxes, has points with whole coordinates. A member is a `List<Int>`.
@@ -86,10 +86,16 @@ These are proved for unions of the two built-in kinds, for every call that retur
 - There's a draw unless every set is empty, and it belongs to at least one set. For a set of your own, that's checked on every call, which panics if the set doesn't have what it drew.
 - The size estimate and its whole range are never below the largest set or above the sum of all of them. A contribution is never above its set's size.
 - A built-in set that's contained in another is reported as redundant, apart from the first of several equal ones. Deleting all the reported sets loses no member (proved.stet).
-- The two parts of a fair draw: in the lottery that picks a set, each holds exactly one ticket for each of its members, and the test that accepts a draw passes each member for exactly one of the sets that have it.
+- A draw follows the fair method. Each try takes one ticket in a lottery where every set holds one for each of its members, and draws from the set that wins. A test accepts each member from exactly one of the sets that have it. The draw returns the first try that's accepted, however many that takes.
+- An estimate doesn't stop until both ends of its range pass the test of your error. For the size, that's measured against the range's low end, and for a contribution, against its set's size. The test itself divides in floating point, and is only tested.
+- An estimate counts every trial that it made, and its range is worked out from the risk that you passed and the number of the round that it stopped in. The formula for that is only tested.
+- A trial for the size draws from the winner of a lottery among all but the largest set, and one for a contribution draws from that set.
+- The default risk is 1%. The default error is 1% for the size, and 5% for contributions.
 
 ## What's only tested
-- That draws are uniform, which takes those two parts, and fair random numbers. Tests count the draws from small unions, and from 300 huge sets.
-- That estimates are as accurate as you asked. The ranges come from the Chernoff bound, in floating point. Tests compare them with exact binomial chances, with unions that are listed in full, and with 300 huge sets whose answers are known.
+- That draws are uniform, which takes that method, and also fair tickets and a fair draw from each set. Tests count the bits of long tickets and members, and the draws from small unions and from 300 huge sets, with light and with heavy overlap.
+- That the truth is in an estimate's range as often as you asked. The ranges come from the Chernoff bound, in floating point, and the rounds share the risk. Tests compare them with exact binomial chances, and work the risk back out of the ranges that are returned, for risks down to 1e-30.
+- That the trials add up to an estimate of the right number. Tests compare estimates with unions that are listed in full, and with 300 huge sets whose answers are known.
+- Unions of your own kind of set, which run the same code as the built-in kinds.
 
 Nothing checks that a set of your own reports its true size, or draws uniformly. If it doesn't, the answers will be wrong.
