@@ -195,6 +195,47 @@ test "the size of hundreds of sets is close, though nearly every trial misses" {
   expect int(estimate.low) <= 600 <= int(estimate.high) and (int(estimate.value) - 600).abs() <= 120
 }
 
+// A test can count this port's calls, which measures work without a clock.
+port Questions {
+  ask()
+}
+
+data Listener {}
+
+Listener is Questions {
+  fn ask(self) {}
+}
+
+// The members from low to high. It reports each time that it's asked about one.
+data Watched { low: Int, high: Int }
+
+Watched is Drawable {
+  Member = Int
+
+  fn size(self) -> Nat { nat(@high - @low + 1) }
+  fn draw(self, edit rng: Rng) -> Int { rng.between(@low, @high) }
+
+  fn has(self, member: Int) -> Bool {
+    Questions.ask()
+    @low <= member <= @high
+  }
+}
+
+test "a trial takes only a few questions when the sets form two groups of near copies"
+    with Questions = Listener {} {
+  union = Union(List.filled_by(60, index => {
+    if index < 30 {
+      Watched { low: index, high: 9999 }
+    } else {
+      Watched { low: -9000, high: -index }
+    }
+  }))
+
+  var rng = random.new(1)
+  estimate = union.estimate_size(edit rng, Accuracy { error: 0.5 })
+  expect Questions.ask.calls.size <= 4 * estimate.trials
+}
+
 test "the last of 600 sets gets the right contribution, as the first does" {
   // Of every three sets, the first two are equal and the third is apart.
   union = union_of(List.filled_by(600, index => [if index % 3 == 1 { index - 1 } else { index }]))
