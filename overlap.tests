@@ -236,6 +236,21 @@ test "a trial takes only a few questions when the sets form two groups of near c
   expect Questions.ask.calls.size <= 4 * estimate.trials
 }
 
+// On average, a draw tries each of a member's sets once for each time that it returns the member.
+// So this limits a draw to one question for each set, and an estimate's trials are the same tries.
+test "however the sets overlap, all of a member's tries take at most one question for each set" (
+  ends: List<(Small, Small)>,
+  member: Small,
+) with Questions = Listener {} {
+  union = Union(ends.map(((a, b)) => Watched { low: min(a, b), high: max(a, b) }))
+  for rank, index in union.ranking.order {
+    set = union.sets[index]
+    if set.low <= member <= set.high { _ = union.is_credited_to(rank, member) }
+  }
+
+  expect Questions.ask.calls.size <= union.sets.size
+}
+
 test "the last of 600 sets gets the right contribution, as the first does" {
   // Of every three sets, the first two are equal and the third is apart.
   union = union_of(List.filled_by(600, index => [if index % 3 == 1 { index - 1 } else { index }]))
