@@ -167,7 +167,9 @@ fn Union.is_credited_to(self, rank: Int, member: S.Member) -> Bool {
   proved require 0 <= rank < @sets.size and @sets[@ranking.order[rank]].has(member)
   claim result == (@credited_rank(member) == rank)
 
-  not @ranking.order[..rank].any(index => @sets[index].has(member))
+  // The nearest ranks are asked first, so a search ends at the member's previous set, and the
+  // searches from all of its sets never overlap. From the front, each would repeat the same misses.
+  @ranking.order[..rank].find_last_where(index => @sets[index].has(member)) is none
 }
 
 // Whether a member of the set at this index is in no other set. The largest are the likeliest to

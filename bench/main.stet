@@ -25,6 +25,13 @@ fn random_box(narrow_count: Size, width: Size, edit rng: Rng) -> Box {
   Box(ranges)
 }
 
+// A near copy of the other boxes in its group. Only the last axis tells the groups apart.
+fn grouped_box(group: Int, edit rng: Rng) -> Box {
+  var ranges = List.filled_by(axis_count, _ => (rng.between(1, 20_000), axis_end))
+  ranges[axis_count - 1] = if group == 0 { (1, 550_000) } else { (550_001, axis_end) }
+  Box(ranges)
+}
+
 fn timed(label: Str, work: fn() -> Text) {
   start = Clock.monotonic()
   answer = work()
@@ -63,4 +70,7 @@ fn main() {
     union = Union(List.filled_by(set_count, _ => random_box(narrow_count, width, edit rng)))
     time_calls("Boxes with {narrow_count} of {axis_count} sides cut to {width}", union, edit rng)
   }
+
+  grouped = Union(List.filled_by(set_count, index => grouped_box(index % 2, edit rng)))
+  time_calls("Boxes in two groups of near copies", grouped, edit rng)
 }
