@@ -301,6 +301,13 @@ test "by default the risk is 1%, and the error is 1% for the size and 5% for con
     == union.estimate_contributions(edit twin, Accuracy { error: 0.05, risk: 0.01 })
 }
 
+test "asking only for a lower risk leaves a contribution's error at 5%" {
+  union = overlapping_pair(1 << 39)
+  var rng = random.new(1), twin = random.new(1)
+  expect union.estimate_contributions(edit rng, Accuracy { risk: 1e-9 })
+    == union.estimate_contributions(edit twin, Accuracy { error: 0.05, risk: 1e-9 })
+}
+
 test "a box is reported with an outermost box around it, and the first of two copies is kept" {
   union = Union([Box([(3, 4)]), Box([(2, 5)]), Box([(1, 6)]), Box([(5, 9)]), Box([(1, 6)])])
   expect union.redundant_sets().map(found => (found.set, found.inside)) == [(0, 2), (1, 2), (4, 2)]
