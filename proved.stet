@@ -6,7 +6,7 @@ import ./assignments { PartialAssignment }
 import ./boxes { Box }
 import ./estimates { estimate_count }
 import ./nesting { is_reported }
-import ./overlap { Accuracy, Drawable, Estimate, Redundancy, Union }
+import ./overlap { Accuracy, Drawable, Estimate, Fraction, Redundancy, Union }
 import ./ranking { Ranking }
 
 // These two have the generic functions below proved for each built-in kind.
@@ -16,6 +16,8 @@ pub fn sample_boxes(union: Union<Box>, edit rng: Rng, accuracy: Accuracy) {
   _ = contributions(union, edit rng, accuracy)
   _ = default_size(union, edit rng)
   _ = default_contributions(union, edit rng)
+  _ = size_at_risk(union, edit rng, accuracy.risk)
+  _ = contributions_at_risk(union, edit rng, accuracy.risk)
 }
 
 pub fn sample_assignments(union: Union<PartialAssignment>, edit rng: Rng, accuracy: Accuracy) {
@@ -24,6 +26,8 @@ pub fn sample_assignments(union: Union<PartialAssignment>, edit rng: Rng, accura
   _ = contributions(union, edit rng, accuracy)
   _ = default_size(union, edit rng)
   _ = default_contributions(union, edit rng)
+  _ = size_at_risk(union, edit rng, accuracy.risk)
+  _ = contributions_at_risk(union, edit rng, accuracy.risk)
 }
 
 // A *try* picks a set by size, draws a member of it, and tests whether that member is credited to
@@ -103,6 +107,23 @@ fn default_contributions<S: Drawable>(union: Union<S>, edit rng: Rng) -> List<Es
   claim before Union.estimate_contributions(_, _, used) { used.error == 0.05 and used.risk == 0.01 }
 
   union.estimate_contributions(edit rng)
+}
+
+// Asking for a risk leaves the error at its default, so no round is tested against a tighter one.
+fn size_at_risk<S: Drawable>(union: Union<S>, edit rng: Rng, risk: Fraction) -> Estimate {
+  claim before Estimate.is_within(_, error) { error == 0.01 }
+
+  union.estimate_size(edit rng, Accuracy { risk })
+}
+
+fn contributions_at_risk<S: Drawable>(
+  union: Union<S>,
+  edit rng: Rng,
+  risk: Fraction,
+) -> List<Estimate> {
+  claim before Estimate.is_within(_, error) { error == 0.05 }
+
+  union.estimate_contributions(edit rng, Accuracy { risk })
 }
 
 // Every pick so far has led to one draw and one test.
