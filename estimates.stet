@@ -5,8 +5,9 @@ pub type Fraction = F64 where 0.0 < it < 1.0
 
 // Halving the error can take four times as long, but a much lower risk costs little.
 pub data Accuracy {
-  error: Fraction = 0.01,  // How far off an estimate may be, so 0.01 is 1%.
-  risk: Fraction = 0.01,   // The highest acceptable chance that it's further off than that.
+  // How far off an estimate may be, so 0.01 is 1%. Each call has a default.
+  error: Fraction? = none,
+  risk: Fraction = 0.01,  // The highest acceptable chance that it's further off than that.
 }
 
 // The true count is from low to high, apart from the risk that was accepted.

@@ -12,8 +12,12 @@ import ./ranking { Ranking }
 // A number between 0 and 1, not including either.
 pub type Fraction = estimates.Fraction
 
-// How close an estimate has to be: `error` and `risk`, which are both 0.01 by default.
+// How close an estimate has to be. The default `risk` is 0.01, and each call has a default `error`.
 pub type Accuracy = estimates.Accuracy
+
+// A contribution's is looser, since every set takes trials of its own.
+const default_size_error: Fraction = 0.01
+const default_contribution_error: Fraction = 0.05
 
 // An estimated count: its `value`, a range from `low` to `high`, and the `trials` that it took.
 pub type Estimate = estimates.Estimate
@@ -83,15 +87,16 @@ pub fn Union.draw(self, edit rng: Rng) -> S.Member? {
 }
 
 // Estimates how many members the union has. The value is within `error` of the true number, as a
-// fraction of that number, except with probability `risk`.
+// fraction of that number, except with probability `risk`. The default error is 1%.
 pub fn Union.estimate_size(self, edit rng: Rng, accuracy: Accuracy = Accuracy {}) -> Estimate {
   claim every size in @ranking.sizes { size.value() <= result.low.value() }
   claim result.low.value() <= result.value.value() <= result.high.value()
   claim result.high.value() <= @ranking.sizes.sum(size => size.value())
 
   // The error is measured against the low end, so it holds wherever in the range the truth is.
-  claim result.is_within(accuracy.error, result.low)
+  claim result.is_within(accuracy.error else default_size_error, result.low)
 
+  error = accuracy.error else default_size_error
   largest = @ranking.order.first() else return Estimate.exactly(Nat.zero())
 
   // All of the largest set is credited to it, so only the others are sampled. That keeps the
@@ -104,17 +109,17 @@ pub fn Union.estimate_size(self, edit rng: Rng, accuracy: Accuracy = Accuracy {}
       rank = @ranking.pick_from(1, edit rng) else panic("a trial needs a candidate")
       @is_credited_to(rank, @draw_from(@ranking.order[rank], edit rng))
     },
-    estimate => estimate.is_within(accuracy.error, estimate.low),
+    estimate => estimate.is_within(error, estimate.low),
   )
 }
 
 // Estimates, for each set in order, how many members it has that no other set has. That's what the
 // union would lose without it. Here `error` is a fraction of that set's own size, and `risk` is for
-// each set separately. The default error is 5%, since every set takes trials of its own.
+// each set separately. The default error is 5%.
 pub fn Union.estimate_contributions(
   self,
   edit rng: Rng,
-  accuracy: Accuracy = Accuracy { error: 0.05 },
+  accuracy: Accuracy = Accuracy {},
 ) -> List<Estimate> {
   claim result.size == @sets.size
   claim every index, estimate in result {
@@ -123,9 +128,10 @@ pub fn Union.estimate_contributions(
   }
 
   claim every index, estimate in result {
-    estimate.is_within(accuracy.error, @ranking.sizes[index])
+    estimate.is_within(accuracy.error else default_contribution_error, @ranking.sizes[index])
   }
 
+  error = accuracy.error else default_contribution_error
   var contributions = List<Estimate>()
 
   // Picking by size would never reach a small set, so each is sampled in turn.
@@ -136,7 +142,7 @@ pub fn Union.estimate_contributions(
         size,
         accuracy.risk,
         () => @is_only_in(index, @draw_from(index, edit rng)),
-        estimate => estimate.is_within(accuracy.error, size),
+        estimate => estimate.is_within(error, size),
       )
     )
   }

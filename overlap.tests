@@ -271,25 +271,27 @@ fn expect_risk_of(lowest_rate: F64, trials: Int, risk: Fraction) {
 }
 
 test "the size estimate has the error and the risk that were asked for" {
-  accuracy = Accuracy { error: each(0.3, 0.002), risk: each(0.9, 1e-6, 1e-30) }
+  error = each(0.3, 0.002)
+  accuracy = Accuracy { error, risk: each(0.9, 1e-6, 1e-30) }
   var rng = random.new(1)
   estimate = overlapping_pair(0).estimate_size(edit rng, accuracy)
   expect estimate.value == nat(1 << 41)
-  expect ratio(estimate.value, estimate.low) <= 1.0 + accuracy.error
+  expect ratio(estimate.value, estimate.low) <= 1.0 + error
   expect_risk_of(ratio(estimate.low, nat(1 << 40)) - 1.0, estimate.trials, accuracy.risk)
 }
 
 test "each contribution has the error and the risk that were asked for" {
-  accuracy = Accuracy { error: each(0.3, 0.002), risk: each(0.9, 1e-6, 1e-30) }
+  error = each(0.3, 0.002)
+  accuracy = Accuracy { error, risk: each(0.9, 1e-6, 1e-30) }
   var rng = random.new(1)
   for estimate in overlapping_pair(0).estimate_contributions(edit rng, accuracy) {
     expect estimate.value == nat(1 << 40)
-    expect ratio(estimate.low, estimate.value) >= 1.0 - accuracy.error
+    expect ratio(estimate.low, estimate.value) >= 1.0 - error
     expect_risk_of(ratio(estimate.low, estimate.value), estimate.trials, accuracy.risk)
   }
 }
 
-expect Accuracy {} == Accuracy { error: 0.01, risk: 0.01 }
+expect Accuracy {} == Accuracy { error: none, risk: 0.01 }
 
 // The error only decides which round is the last, so it takes many overlaps to see a small change.
 test "by default the risk is 1%, and the error is 1% for the size and 5% for contributions" {

@@ -98,13 +98,15 @@ fn contributions<S: Drawable of Copy>(
 
 // These two have the defaults that README.md promises.
 fn default_size<S: Drawable>(union: Union<S>, edit rng: Rng) -> Estimate {
-  claim before Union.estimate_size(_, _, used) { used.error == 0.01 and used.risk == 0.01 }
+  claim before Union.estimate_size(_, _, used) { used.risk == 0.01 }
+  claim before Estimate.is_within(_, error) { error == 0.01 }
 
   union.estimate_size(edit rng)
 }
 
 fn default_contributions<S: Drawable>(union: Union<S>, edit rng: Rng) -> List<Estimate> {
-  claim before Union.estimate_contributions(_, _, used) { used.error == 0.05 and used.risk == 0.01 }
+  claim before Union.estimate_contributions(_, _, used) { used.risk == 0.01 }
+  claim before Estimate.is_within(_, error) { error == 0.05 }
 
   union.estimate_contributions(edit rng)
 }
