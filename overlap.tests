@@ -310,6 +310,14 @@ test "asking only for a lower risk leaves a contribution's error at 5%" {
     == union.estimate_contributions(edit twin, Accuracy { error: 0.05, risk: 1e-9 })
 }
 
+test "a narrow range still holds the truth when it's printed" {
+  union = Union([Box([(1, 1_000_000_000)]), Box([(-400_000, -1)])])
+  var rng = random.new(1)
+  estimate = union.estimate_size(edit rng, Accuracy { error: 1e-6, risk: 1e-9 })
+  expect estimate.value == nat(1_000_400_000)
+  expect "{estimate}" == "1.000e9 (1.000e9 to 1.001e9)"
+}
+
 test "a box is reported with an outermost box around it, and the first of two copies is kept" {
   union = Union([Box([(3, 4)]), Box([(2, 5)]), Box([(1, 6)]), Box([(5, 9)]), Box([(1, 6)])])
   expect union.redundant_sets().map(found => (found.set, found.inside)) == [(0, 2), (1, 2), (4, 2)]
