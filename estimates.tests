@@ -9,6 +9,29 @@ expect rounded(nat(2).pow(2000)) == "1.148e602"
 expect rounded(nat(2).pow(20_000)) == "3.980e6020"
 expect "{Estimate { value: nat(7), low: nat(6), high: nat(9), trials: 256 }}" == "7 (6 to 9)"
 
+// Reads a count back from its text. Returns it, and what its last digit is worth.
+fn read_back(text: Str) -> (Nat, Nat) {
+  (digits, exponent) = text.replace(".", "").cut('e')
+  place = nat(10).pow(if exponent is some(power) { whole_number(power) - 3 } else { 0 })
+  (nat(whole_number(digits)).mul(place), place)
+}
+
+fn whole_number(text: Str) -> Int { text.to_int() else panic("{text} isn't a number") }
+
+test "a printed range is the narrowest one that holds the real range" (a: u64, b: u64, c: u64) {
+  scale = nat(10).pow(each(0, 7, 400))
+  [low, value, high] = [a, b, c].sorted().map(count => Nat.from_u64(count).mul(scale)) else {
+    panic("there are three counts")
+  }
+
+  text = "{Estimate { value, low, high, trials: 256 }}".replace("(", "").replace(")", "")
+  [_, low_text, "to", high_text] = text.words().list() else panic("{text} has no range")
+  (shown_low, low_place) = read_back(low_text)
+  (shown_high, high_place) = read_back(high_text)
+  expect shown_low.compare(low) <= 0 and shown_low.add(low_place).compare(low) > 0
+  expect shown_high.compare(high) >= 0 and shown_high.compare(high.add(high_place)) < 0
+}
+
 test "both ends of the range have to be within the error" {
   (low, high) = each((90, 101), (99, 110))
   estimate = Estimate { value: nat(100), low: nat(low), high: nat(high), trials: 256 }
