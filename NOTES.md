@@ -18,5 +18,5 @@
 - A box's side that ends before it starts is refused, and so is a partial assignment that fixes a variable both ways or names one that doesn't exist. So a built-in set is never empty.
 - A set of the caller's own may be empty, and is then never asked to draw. An empty union's draw is none.
 - If a set of the caller's own draws something that it says it doesn't have, the call panics.
-- An estimate prints a count of up to nine digits in full, and a longer one to four significant digits. Its fields have every digit.
+- An estimate prints a count of up to nine digits in full, and a longer one to four significant digits, with the ends of its range rounded outward. Its fields have every digit.
 - A set that's covered only by several others together isn't reported as redundant. Its contribution is estimated as 0.

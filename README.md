@@ -29,7 +29,7 @@ fn main() {
 ```text
 covered: 9.973e12 (9.876e12 to 1.007e13)
 only in box 0: 3.967e12 (3.706e12 to 4.219e12)
-only in box 1: 4.128e12 (3.870e12 to 4.374e12)
+only in box 1: 4.128e12 (3.870e12 to 4.375e12)
 only in box 2: 0 (0 to 2)
 box 2 is inside box 0
 one covered point: [3556134, 326608]

@@ -14,7 +14,10 @@ pub data Accuracy {
 pub data Estimate { value: Nat, low: Nat, high: Nat, trials: Int }
 
 Estimate is Shown {
-  fn text(self) -> Text { "{rounded(@value)} ({rounded(@low)} to {rounded(@high)})" }
+  // The ends are rounded outward, so that the printed range holds whatever the real one does.
+  fn text(self) -> Text {
+    "{rounded(@value, :nearest)} ({rounded(@low, :down)} to {rounded(@high, :up)})"
+  }
 }
 
 pub fn Estimate.exactly(count: Nat) -> Estimate {
@@ -152,11 +155,19 @@ fn share_of(count: Nat, part: Int, whole: Int) -> Nat {
   division.quotient
 }
 
+type Direction = down | nearest | up
+
 // Writes a count in full if it's short, and otherwise to four significant digits, as in 1.235e40.
-fn rounded(count: Nat) -> Text {
+fn rounded(count: Nat, direction: Direction) -> Text {
   exact = count.decimal()
   if exact.size <= 9 { return exact }
-  half_of_last_place = Nat.from_u64(10).pow(exact.size - 5).mul(Nat.from_u64(5))
-  digits = count.add(half_of_last_place).decimal()
+  dropped = exact.bytes[4..]
+  goes_up = match direction {
+    :down => false
+    :nearest => dropped[0] >= '5'
+    :up => dropped.any(digit => digit != '0')
+  }
+
+  digits = if goes_up { count.add(Nat.from_u64(10).pow(dropped.size)).decimal() } else { exact }
   "{digits[..1]}.{digits[1..4]}e{digits.size - 1}"
 }

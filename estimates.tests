@@ -2,11 +2,17 @@ import random
 import ./helpers { chance_of_fluke, nat, ratio }
 
 expect share_of(nat(10), 1, 3) == nat(3) and share_of(nat(10), 2, 3) == nat(7)
-expect rounded(nat(999_999_999)) == "999999999"
-expect rounded(nat(1_234_499_999)) == "1.234e9" and rounded(nat(1_234_500_000)) == "1.235e9"
-expect rounded(nat(99_995_000_000)) == "1.000e11"
-expect rounded(nat(2).pow(2000)) == "1.148e602"
-expect rounded(nat(2).pow(20_000)) == "3.980e6020"
+expect rounded(nat(999_999_999), :nearest) == "999999999"
+
+expect rounded(nat(1_234_499_999), :nearest) == "1.234e9"
+  and rounded(nat(1_234_500_000), :nearest) == "1.235e9"
+
+expect rounded(nat(99_995_000_000), :nearest) == "1.000e11"
+expect rounded(nat(2).pow(2000), :nearest) == "1.148e602"
+expect rounded(nat(2).pow(20_000), :nearest) == "3.980e6020"
+expect rounded(nat(99_990_000_000), :up) == "9.999e10"
+expect rounded(nat(99_990_000_001), :up) == "1.000e11"
+expect rounded(nat(99_999_999_999), :down) == "9.999e10"
 expect "{Estimate { value: nat(7), low: nat(6), high: nat(9), trials: 256 }}" == "7 (6 to 9)"
 
 // Reads a count back from its text. Returns it, and what its last digit is worth.
