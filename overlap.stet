@@ -59,7 +59,7 @@ pub fn random_below(limit: Nat, edit rng: Rng) -> Nat {
 //
 // The sets are ranked by size, and each member is *credited* to the first-ranked set that has it.
 // A draw only counts if it came from that set, which is what corrects for repeated coverage.
-pub type Union<S: Drawable> { pub readonly sets: List<S>, ranking: Ranking }
+pub type Union<S: Drawable> { pub readonly sets: List<S>, internal readonly ranking: Ranking }
   claim @ranking.sizes.size == @sets.size
   claim every index, set in @sets { @ranking.sizes[index].value() == set.size().value() }
 
@@ -157,7 +157,7 @@ pub fn Union.redundant_sets<S: Drawable + Nestable>(self) -> List<Redundancy> {
 }
 
 // A set that disowns its own draw has a bug, which would otherwise spoil the answers silently.
-fn Union.draw_from(self, index: Int, edit rng: Rng) -> S.Member {
+internal fn Union.draw_from(self, index: Int, edit rng: Rng) -> S.Member {
   claim @sets[index].has(result)
 
   member = @sets[index].draw(edit rng)

@@ -30,6 +30,28 @@ pub fn sample_assignments(union: Union<PartialAssignment>, edit rng: Rng, accura
   _ = contributions_at_risk(union, edit rng, accuracy.risk)
 }
 
+// The member that's taken from a set is that set's own draw, and its only one.
+pub fn draw_from_box(union: Union<Box>, index: Int, edit rng: Rng) -> List<Int> {
+  claim before Box.draw(set) { identical(set, union.sets[index]) and Box.draw never called }
+  claim last Box.draw returned drawn and drawn == result
+
+  union.draw_from(index, edit rng)
+}
+
+pub fn draw_from_assignment(
+  union: Union<PartialAssignment>,
+  index: Int,
+  edit rng: Rng,
+) -> List<Bool> {
+  claim before PartialAssignment.draw(set) {
+    identical(set, union.sets[index]) and PartialAssignment.draw never called
+  }
+
+  claim last PartialAssignment.draw returned drawn and drawn == result
+
+  union.draw_from(index, edit rng)
+}
+
 // A *try* picks a set by size, draws a member of it, and tests whether that member is credited to
 // it. Every member of the union has the same chance of passing, so the first to pass is uniform.
 fn draw<S: Drawable of Copy>(union: Union<S>, edit rng: Rng) -> S.Member? {
@@ -62,6 +84,12 @@ fn size<S: Drawable of Copy>(union: Union<S>, edit rng: Rng, accuracy: Accuracy)
   claim before estimate_count(_, _, risk) { risk == accuracy.risk and estimate_count never called }
   claim if not union.sets.is_empty() { last estimate_count returned count and result == count }
 
+  // The largest set is counted in full, and the hits are scaled up to all of the other sets.
+  claim before estimate_count(certain, candidates) {
+    certain == union.ranking.sizes[union.ranking.order[0]]
+      and certain.value() + candidates.value() == union.ranking.sizes.sum(each => each.value())
+  }
+
   // A trial is a try that leaves out the largest set, and it's a hit if the member passes.
   claim before Ranking.pick_from(_, first) { first == 1 }
   claim before Union.draw_from(_, index) { won_latest_pick(index) }
@@ -86,6 +114,13 @@ fn contributions<S: Drawable of Copy>(
   claim before estimate_count(_, _, risk) { risk == accuracy.risk }
   claim result.size == estimate_count.calls.size
     and every index, call in estimate_count.calls { call.result == result[index] }
+
+  // A set's hits are scaled up to its whole size.
+  claim before estimate_count(certain, candidates) {
+    certain.value() == 0 and every index, size in union.ranking.sizes {
+      if index == estimate_count.calls.size { candidates == size }
+    }
+  }
 
   // A trial draws from the set that's being counted, and asks whether another has that member.
   claim before Union.draw_from(_, index) { index == estimate_count.calls.size }
