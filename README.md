@@ -43,7 +43,7 @@ demo/main.stet does the same for a firewall's rules.
 | `estimate_contributions(edit rng)` | For each set, an `Estimate` of the members that no other set has. By default it's within 5% of *that set's size*, so 0 means "few or none". |
 | `redundant_sets()` | Each set that's inside another, and which one. This is exact. The first of several equal sets is kept, so you can delete all that are reported. |
 
-An `Estimate` has a `value`, and a range from `low` to `high`. By default, each has at most a 1% risk that the truth is outside its range. To choose the error and the risk, pass `Accuracy { error: 0.001, risk: 1e-9 }` after the generator. A field that you leave out keeps its default. Halving the error can take four times as long, but a lower risk costs little.
+An `Estimate` has a `value`, and a range from `low` to `high`. By default, each has at most a 1% risk that the truth is outside its range. To choose the error and the risk, pass `Accuracy { error: 0.001, risk: 1e-9 }` after the generator. A field that you leave out keeps its default. Halving the error can take four times as long, but a lower risk costs little. Printing rounds a long count to four digits and widens the range to suit, so read the fields if you need more.
 
 ## Kinds of set
 - **`Box([(0, 9), (-5, 5)])`**, from overlap/boxes, has points with whole coordinates. A member is a `List<Int>`.
@@ -78,7 +78,7 @@ fn main() {
 ```
 
 ## Speed
-bench/main.stet times 500 sets of 1,000 variables or 30 axes, at the default accuracy, on one core. A draw takes 1 to 70 µs, and finding redundant sets about 1 ms. The size usually takes under half a second, and up to 8 s when nearly every case is covered many times over. All 500 contributions take up to 5 s.
+bench/main.stet times 500 sets of 1,000 variables or 30 axes, at the default accuracy, on one core. A draw takes 1 to 70 µs, and finding redundant sets about 1 ms. The size usually takes under half a second, but 7 to 12 s when nearly every case is covered many times over. All 500 contributions take up to 5 s. Each trial draws a whole member, so longer ones cost more: with 10,000 variables, a heavily covered size takes about 45 s.
 
 ## What's proved
 These are proved for unions of the two built-in kinds, for every call that returns. Proofs don't cover chances, or that a call finishes.
@@ -89,13 +89,15 @@ These are proved for unions of the two built-in kinds, for every call that retur
 - A draw follows the fair method. Each try takes one ticket in a lottery where every set holds one for each of its members, and draws from the set that wins. A test accepts each member from exactly one of the sets that have it. The draw returns the first try that's accepted, however many that takes.
 - An estimate doesn't stop until both ends of its range pass the test of your error. For the size, that's measured against the range's low end, and for a contribution, against its set's size. The test itself divides in floating point, and is only tested.
 - An estimate counts every trial that it made, and its range is worked out from the risk that you passed and the number of the round that it stopped in. The formula for that is only tested.
-- A trial for the size draws from the winner of a lottery among all but the largest set, and one for a contribution draws from that set.
-- The default risk is 1%. The default error is 1% for the size, and 5% for contributions.
+- The size counts the largest set in full. Its trials draw from the winner of a lottery among the other sets, and are scaled up to their total size. A contribution's trials draw from its own set, and are scaled up to that set's size.
+- The default risk is 1%. The default error is 1% for the size, and 5% for contributions, whatever risk you ask for.
 
 ## What's only tested
 - That draws are uniform, which takes that method, and also fair tickets and a fair draw from each set. Tests count the bits of long tickets and members, and the draws from small unions and from 300 huge sets, with light and with heavy overlap.
 - That the truth is in an estimate's range as often as you asked. The ranges come from the Chernoff bound, in floating point, and the rounds share the risk. Tests compare them with exact binomial chances, and work the risk back out of the ranges that are returned, for risks down to 1e-30.
-- That the trials add up to an estimate of the right number. Tests compare estimates with unions that are listed in full, and with 300 huge sets whose answers are known.
+- That the trials add up to an estimate of the right number, and that a contribution counts the members that no other set has. Tests compare estimates with unions that are listed in full, and with 300 huge sets whose answers are known.
+- That a printed range holds the real one. The proofs are about an estimate's fields, and not its text.
+- That on average a draw takes no more membership tests than there are sets, however they overlap, apart from checking what was drawn.
 - Unions of your own kind of set, which run the same code as the built-in kinds.
 
 Nothing checks that a set of your own reports its true size, or draws uniformly. If it doesn't, the answers will be wrong.
