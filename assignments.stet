@@ -4,6 +4,8 @@ pub module
 
 import big { Nat }
 import random { Rng }
+import ./blocks { Block, BoxLike }
+import ./boxes { Side }
 import ./overlap { Drawable, Nestable }
 
 // The variables are numbered from 0. A member has a Bool for each of them, so two sets with
@@ -98,6 +100,24 @@ pub PartialAssignment is Nestable {
       and other.fixed.all((variable, value) => @fixed.get(variable) == value)
   }
 }
+
+// A positive coordinate stands for true, and any other for false. So every point stands for some
+// assignment, and a free variable needs no side.
+pub PartialAssignment is BoxLike {
+  fn block(self) -> Block {
+    var sides = Map<Int, Side>()
+    for variable, value in @fixed {
+      sides[variable] = if value { true_side } else { false_side }
+    }
+
+    Block(@variable_count, sides)
+  }
+
+  fn member_at(point: [Int]) -> List<Bool> { point.map(coordinate => coordinate > 0) }
+}
+
+const true_side = Side { low: 1, high: Int.max_value() }
+const false_side = Side { low: Int.min_value(), high: 0 }
 
 // What it means for a full assignment to be a member.
 pub spec fn PartialAssignment.covers(self, values: [Bool]) -> Bool {

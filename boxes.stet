@@ -4,6 +4,7 @@ pub module
 
 import big { Nat }
 import random { Rng }
+import ./blocks { Block, BoxLike }
 import ./overlap { Drawable, Nestable }
 
 // The whole numbers from low to high, including both.
@@ -90,6 +91,16 @@ pub Box is Nestable {
   }
 }
 
+pub Box is BoxLike {
+  fn block(self) -> Block {
+    var sides = Map<Int, Side>()
+    for axis, side in @sides { sides[axis] = side }
+    Block(@sides.size, sides)
+  }
+
+  fn member_at(point: [Int]) -> List<Int> { copy point }
+}
+
 // What it means for a point to be in a box.
 pub spec fn Box.covers(self, point: [Int]) -> Bool {
   point.size == @sides.size and every axis, side in @sides { side.low <= point[axis] <= side.high }
@@ -115,7 +126,9 @@ pub spec fn volume(sides: [Side]) -> Int {
   volume(sides[..sides.size - 1]) * (last.high - last.low + 1)
 }
 
-fn Side.has(self, coordinate: Int) -> Bool { @low <= coordinate <= @high }
+internal fn Side.has(self, coordinate: Int) -> Bool { @low <= coordinate <= @high }
+
+internal fn Side.is_inside(self, other: Side) -> Bool { other.low <= @low and @high <= other.high }
 
 // A side can have as many as 2^64 values, but the distance between its ends always fits.
 fn Side.span(self) -> u64 { u64(i128(@high) - @low) }

@@ -5,6 +5,7 @@ pub module
 
 import big { Nat }
 import random { Rng }
+import ./blocks
 import ./estimates { estimate_count }
 import ./nesting
 import ./ranking { Ranking }
@@ -45,6 +46,9 @@ pub trait Nestable {
   // Returns true exactly when `other` has every member of this set.
   is_inside(self, other: Self) -> Bool
 }
+
+// The built-in kinds of set, which get exact answers. Name this in code that works on either kind.
+pub trait BoxLike = blocks.BoxLike
 
 // Returns a number from 0 to `limit - 1`, each equally likely, for a set of your own to draw with.
 pub fn random_below(limit: Nat, edit rng: Rng) -> Nat {

@@ -1,0 +1,34 @@
+// The one form in which both built-in kinds of set are searched for exact answers.
+import ./boxes { Side }
+import ./overlap { Drawable, Nestable }
+
+internal trait BoxLike: Drawable + Nestable {
+  // Returns the points that stand for this set's members.
+  block(self) -> Block
+
+  // Returns the member that a point stands for.
+  member_at(point: [Int]) -> Self.Member
+}
+
+pub const whole_axis = Side { low: Int.min_value(), high: Int.max_value() }
+
+// A box that only lists the sides that it limits, so that fixing 3 of 1,000 variables takes 3
+// entries. On each other axis, it has every Int.
+pub type Block { pub readonly axis_count: Size, pub readonly sides: Map<Int, Side> }
+  claim every axis, _ in @sides { 0 <= axis < @axis_count }
+
+pub fn Block.new(axis_count: Size, take sides: Map<Int, Side>) -> Block {
+  proved require every axis, _ in sides { 0 <= axis < axis_count }
+
+  Block { axis_count, sides }
+}
+
+pub fn Block.side(self, axis: Int) -> Side { @sides.get(axis) else whole_axis }
+
+pub fn Block.has(self, point: [Int]) -> Bool {
+  point.size == @axis_count and @sides.all((axis, side) => side.has(point[axis]))
+}
+
+pub fn Block.is_inside(self, other: Block) -> Bool {
+  other.axis_count == @axis_count and other.sides.all((axis, side) => @side(axis).is_inside(side))
+}
