@@ -32,3 +32,27 @@ pub fn Block.has(self, point: [Int]) -> Bool {
 pub fn Block.is_inside(self, other: Block) -> Bool {
   other.axis_count == @axis_count and other.sides.all((axis, side) => @side(axis).is_inside(side))
 }
+
+// A block whose points are all in one of these two. Their sides have to overlap on every other
+// axis, and at least meet on this one.
+pub fn Block.joined(take self, other: Block, axis: Int) -> Block {
+  require other.axis_count == @axis_count, 0 <= axis < @axis_count
+  require meet(@side(axis), other.side(axis))
+
+  (mine, theirs) = (@side(axis), other.side(axis))
+  var sides = take @sides
+  for limited, side in other.sides {
+    if limited != axis { narrow(edit sides, limited, side) }
+  }
+
+  sides[axis] = Side { low: min(mine.low, theirs.low), high: max(mine.high, theirs.high) }
+  Block { axis_count: @axis_count, sides }
+}
+
+fn narrow(edit sides: Map<Int, Side>, axis: Int, limit: Side) {
+  edit side = sides.get_or_insert(axis, limit)
+  side = Side { low: max(side.low, limit.low), high: min(side.high, limit.high) }
+}
+
+// Whether there's no whole number between two sides.
+fn meet(a: Side, b: Side) -> Bool { i128(max(a.low, b.low)) - 1 <= min(a.high, b.high) }

@@ -1,13 +1,6 @@
 import ./assignments { PartialAssignment }
 import ./boxes { Box }
-
-type Few = Int where 0 <= it < 3
-
-fn box_of(ends: [(Few, Few)]) -> Box { Box(ends.map(((a, b)) => (min(a, b), max(a, b)))) }
-
-fn assignment_of(fixed: Map<Few, Bool>) -> PartialAssignment {
-  PartialAssignment(3, fixed.map((variable, value) => (Int(variable), value)))
-}
+import ./helpers { Few, assignment_of, box_of }
 
 test "a box's block has the same points" (ends: [(Few, Few); 2], x: Few, y: Few) {
   box = box_of(ends)
@@ -17,7 +10,7 @@ test "a box's block has the same points" (ends: [(Few, Few); 2], x: Few, y: Few)
 
 test "an assignment's block has the points that stand for its members" (
   fixed: Map<Few, Bool>,
-  point: [Int; 3],
+  point: [Int; 4],
 ) {
   set = assignment_of(fixed)
   expect set.block().has(point) == set.has(PartialAssignment.member_at(point))
@@ -28,11 +21,17 @@ test "the blocks of boxes nest as the boxes do" (
   b: [(Few, Few); 2],
   size: Few,
 ) {
-  (inner, outer) = (box_of(a), box_of(b[..size]))
+  (inner, outer) = (box_of(a), box_of(b[..size % 3]))
   expect inner.block().is_inside(outer.block()) == inner.is_inside(outer)
 }
 
 test "the blocks of assignments nest as the assignments do" (a: Map<Few, Bool>, b: Map<Few, Bool>) {
   (inner, outer) = (assignment_of(a), assignment_of(b))
   expect inner.block().is_inside(outer.block()) == inner.is_inside(outer)
+}
+
+test "a join is as long as both blocks on its axis, and as narrow as either on the others" {
+  (left, right) = (Box([(0, 5), (0, 3), (2, 9)]), Box([(3, 8), (4, 7), (4, 5)]))
+  expect left.block().joined(right.block(), 1) == Box([(3, 5), (0, 7), (4, 5)]).block()
+  expect right.block().joined(left.block(), 1) == Box([(3, 5), (0, 7), (4, 5)]).block()
 }

@@ -1,5 +1,7 @@
 // Checks that the tests of several modules share.
 import big { Nat }
+import ./assignments { PartialAssignment }
+import ./boxes { Box }
 
 pub fn nat(n: Int) -> Nat { Nat.from_u64(u64(n)) }
 
@@ -27,4 +29,13 @@ pub fn is_uniform(counts: [Int], value_count: Int) -> Bool {
 pub fn chance_of_fluke(seen: F64, rate: F64, trials: Int) -> F64 {
   per_trial = (rate / seen).pow(seen) * ((1.0 - rate) / (1.0 - seen)).pow(1.0 - seen)
   per_trial.pow(F64(trials))
+}
+
+// Generated sets have few possible members, so that they often overlap.
+pub type Few = Int where 0 <= it < 4
+
+pub fn box_of(ends: [(Few, Few)]) -> Box { Box(ends.map(((a, b)) => (min(a, b), max(a, b)))) }
+
+pub fn assignment_of(fixed: Map<Few, Bool>) -> PartialAssignment {
+  PartialAssignment(4, fixed.map((variable, value) => (Int(variable), value)))
 }

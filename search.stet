@@ -1,0 +1,127 @@
+// Decides whether some blocks together cover another, without listing any points.
+//
+// The search splits the target's region at the ends of the other blocks' sides, until a part is
+// inside one block or outside them all. A limit only cuts it short, and never changes its course.
+import ./blocks { Block }
+import ./boxes { Side }
+import ./covers { Cover }
+
+pub type Finding = gap(List<Int>) | covered(Set<Int>) | undecided
+
+// Looks for a point of the target that's in none of the blocks at the indexes in `others`. It takes
+// a step for each side that it compares with a region, and won't split one once the steps run out.
+pub fn search(target: Block, blocks: [Block], others: [Int], edit steps_left: Int) -> Finding {
+  var trail =
+    Trail.new(target, others.filter(index => blocks[index].axis_count == target.axis_count))
+  loop {
+    match trail.survey(blocks, edit steps_left) {
+      :clear => return :gap(trail.region.map(side => side.low))
+      :inside(index) => if trail.back_up(Cover.of(blocks, index)) is some(cover) {
+        return :covered(cover.by)
+      }
+      :crossed_by(index) => {
+        if steps_left <= 0 { return :undecided }
+        trail.step_outside(blocks[index])
+      }
+    }
+  }
+}
+
+// The part of the target that's being searched, and the splits that led to it. These are kept in a
+// list, since there can be more of them than the stack has room for.
+type Trail {
+  region: List<Side>,
+  // The first `live_count` of these indexes include every block that overlaps the region.
+  candidates: List<Int>,
+  live_count: Int,
+  splits: List<Split> = [],
+}
+
+// What the region's side and the live count were before a split, and what covers its first part.
+data Split { axis: Int, side: Side, live_count: Int, first: Cover? = none }
+
+// How a region lies among the blocks.
+type Survey = clear | inside(Int) | crossed_by(Int)
+
+fn Trail.new(target: Block, take candidates: List<Int>) -> Trail {
+  region = List.filled_by(target.axis_count, axis => target.side(axis))
+  Trail { region, live_count: candidates.size, candidates }
+}
+
+// Sets aside the blocks that miss the region. Of the rest, it picks the one with the fewest ends
+// that cut the region, since that leaves the fewest parts to search.
+fn Trail.survey(edit self, blocks: [Block], edit steps_left: Int) -> Survey {
+  var best = Survey.clear, fewest = Int.max_value(), at = 0
+  while at < @live_count {
+    index = @candidates[at]
+    steps_left -= blocks[index].sides.size
+    cuts = count_cuts(blocks[index], @region) else {
+      @live_count -= 1
+      @candidates.swap(at, @live_count)
+      continue
+    }
+
+    if cuts == 0 { return :inside(index) }
+    if cuts < fewest { (best, fewest) = (:crossed_by(index), cuts) }
+    at += 1
+  }
+
+  best
+}
+
+// How many ends of the block's sides fall within the region, or none if the two don't overlap.
+fn count_cuts(block: Block, region: [Side]) -> Int? {
+  var cuts = 0
+  for axis, side in block.sides {
+    span = region[axis]
+    if side.low > span.high or side.high < span.low { return none }
+    cuts += Int(side.low > span.low) + Int(side.high < span.high)
+  }
+
+  cuts
+}
+
+// Splits the region at one end of a block that crosses it, and goes on with the part beyond that.
+fn Trail.step_outside(edit self, block: Block) {
+  for axis, side in block.sides {
+    if @region[axis].is_inside(side) { continue }
+    @split(Split { axis, side: @region[axis], live_count: @live_count }, side)
+    return
+  }
+
+  panic("the block doesn't cross the region")
+}
+
+// Narrows the region to a part of the split's side that's beyond `avoided`.
+fn Trail.split(edit self, take split: Split, avoided: Side) {
+  @region[split.axis] = if avoided.low > split.side.low {
+    Side { low: split.side.low, high: avoided.low - 1 }
+  } else {
+    Side { low: avoided.high + 1, high: split.side.high }
+  }
+
+  @live_count = split.live_count
+  @splits.push(split)
+}
+
+// Takes a cover of the region, and moves to the next part that's left to search. If there's none,
+// it returns a cover of the whole target.
+fn Trail.back_up(edit self, take found: Cover) -> Cover? {
+  var cover = found
+  while @splits.pop() is some(split) {
+    @region[split.axis] = split.side
+
+    // A cover often reaches past the split. Skipping what it reaches keeps blocks that make no
+    // difference from multiplying the work.
+    reach = cover.block.side(split.axis)
+    if split.side.is_inside(reach) { continue }
+    if split.first is some(first) {
+      cover = first.joined(cover, split.axis)
+    } else {
+      @split(Split { ..split, first: cover }, reach)
+      return none
+    }
+  }
+
+  cover
+}

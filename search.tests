@@ -1,0 +1,49 @@
+import ./assignments { PartialAssignment }
+import ./boxes { Box }
+import ./helpers { Few, box_of }
+
+// Searches the first set among all the others.
+fn search_first<S: blocks.BoxLike>(sets: [S], limit: Int) -> Finding {
+  var steps_left = limit
+  others = List.filled_by(sets.size - 1, at => at + 1)
+  search(sets[0].block(), sets.map(set => set.block()), others, edit steps_left)
+}
+
+test "a gap is in the target alone, and a cover has each of its points" (
+  ends: List<[(Few, Few); 3]>,
+) {
+  boxes = [Box([(0, 3), (1, 3), (0, 2)])].list() + ends.map(sides => box_of(sides))
+  points = List.filled_by(64, cell => [cell % 4, cell / 4 % 4, cell / 16].list())
+  match search_first(boxes, 1_000_000) {
+    :gap(point) => expect boxes[0].has(point) and not boxes[1..].any(box => box.has(point))
+    :covered(by) => expect not by.has(0)
+      and points.all(point => not boxes[0].has(point) or by.any(index => boxes[index].has(point)))
+    :undecided => panic("so small a search can't reach the limit")
+  }
+}
+
+test "a search with no steps settles only what needs no split" {
+  expect search_first([Box([(2, 5)]), Box([(0, 3)]), Box([(4, 9)])], 0) == :undecided
+  expect search_first([Box([(2, 5)]), Box([(0, 3)]), Box([(2, 9)])], 0) == :covered(Set.of([2]))
+  expect search_first([Box([(2, 5)]), Box([(0, 1)]), Box([(6, 9)])], 0) == :gap([2])
+}
+
+test "a gap of one point is found at either end of the Ints" {
+  (least, most) = (Int.min_value(), Int.max_value())
+  expect search_first([Box([(least, most)]), Box([(least + 1, most)])], 9) == :gap([least])
+  expect search_first([Box([(least, most)]), Box([(least, most - 1)])], 9) == :gap([most])
+}
+
+test "sets that make no difference don't multiply the work" {
+  // The last eight cover everything. The 60 before them are split first, and have 2^60 parts.
+  var sets = [PartialAssignment(200, [])].list()
+  for pair in 0..60 {
+    sets.push(PartialAssignment(200, [(2 * pair, true), (2 * pair + 1, true)]))
+  }
+
+  for bits in 0..8 {
+    sets.push(PartialAssignment(200, List.filled_by(3, at => (197 + at, (bits >> at) % 2 == 1))))
+  }
+
+  expect search_first(sets, 100_000) == :covered(Set.of(List.filled_by(8, at => 61 + at)))
+}
