@@ -7,6 +7,7 @@ import big { Nat }
 import random { Rng }
 import ./blocks
 import ./estimates { estimate_count }
+import ./exact
 import ./nesting
 import ./ranking { Ranking }
 
@@ -25,6 +26,18 @@ pub type Estimate = estimates.Estimate
 
 // Two indexes. The `set` adds nothing, because the one that it's `inside` has all of its members.
 pub type Redundancy = nesting.Redundancy
+
+// How many steps an exact answer may spend on each set, which can be zero. A step compares one side
+// of a box, or one fixed variable, with the part of the set that's being searched.
+pub type WorkLimit = exact.WorkLimit
+
+pub const default_work_limit: WorkLimit = 100_000_000
+
+// What one union has that another lacks: `member(m)`, `nothing` or `undecided`.
+pub type Difference<Member> = exact.Difference<Member>
+
+// A Difference for each direction: `only_here` and `only_there`.
+pub type Comparison<Member> = exact.Comparison<Member>
 
 // A finite set that may be far too large to list. Its three answers have to agree with each other.
 pub trait Drawable: Owned {
@@ -158,6 +171,18 @@ pub fn Union.estimate_contributions(
 // the first. No `inside` is itself listed, so all of the listed sets can be deleted together.
 pub fn Union.redundant_sets<S: Drawable + Nestable>(self) -> List<Redundancy> {
   nesting.find_redundant(@sets)
+}
+
+// Looks for a member that only this union has, and for one that only the other has.
+pub fn Union.compare<S: BoxLike>(
+  self,
+  other: Union<S>,
+  limit: WorkLimit = default_work_limit,
+) -> Comparison<S.Member> {
+  Comparison {
+    only_here: exact.difference(@sets, other.sets, limit),
+    only_there: exact.difference(other.sets, @sets, limit),
+  }
 }
 
 // A set that disowns its own draw has a bug, which would otherwise spoil the answers silently.
