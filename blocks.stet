@@ -33,6 +33,15 @@ pub fn Block.is_inside(self, other: Block) -> Bool {
   other.axis_count == @axis_count and other.sides.all((axis, side) => @side(axis).is_inside(side))
 }
 
+// The points that both blocks have. There have to be some.
+pub fn Block.intersection(take self, other: Block) -> Block {
+  require other.axis_count == @axis_count
+
+  var sides = take @sides
+  for axis, side in other.sides { narrow(edit sides, axis, side) }
+  Block { axis_count: @axis_count, sides }
+}
+
 // A block whose points are all in one of these two. Their sides have to overlap on every other
 // axis, and at least meet on this one.
 pub fn Block.joined(take self, other: Block, axis: Int) -> Block {

@@ -5,15 +5,53 @@ import ./search { search }
 
 pub type WorkLimit = Int where it >= 0
 
+// A set is needed for a member that no other has, or is covered by the sets at these indexes.
+pub type Verdict<Member> = needed(Member) | covered(List<Int>) | undecided
+
 // What one union has that another lacks: this member at least, or nothing at all.
 pub type Difference<Member> = member(Member) | nothing | undecided
 
 pub data Comparison<Member> { only_here: Difference<Member>, only_there: Difference<Member> }
 
+pub fn verdicts<S: BoxLike>(sets: [S], limit: WorkLimit) -> List<Verdict<S.Member>> {
+  blocks = blocks_of(sets)
+  List.filled_by(sets.size, index => verdict<S>(blocks, index, limit))
+}
+
+fn verdict<S: BoxLike>(blocks: [Block], index: Int, limit: WorkLimit) -> Verdict<S.Member> {
+  others = all_but(indexes_below(blocks.size), index)
+  var steps_left: Int = limit
+  match search(blocks[index], blocks, others, edit steps_left) {
+    :gap(point) => :needed(S.member_at(point))
+    :covered(by) => {
+      named = others.filter(other => by.has(other))
+      :covered(pared(blocks[index], blocks, named, edit steps_left) else return :undecided)
+    }
+    :undecided => :undecided
+  }
+}
+
+// Takes the indexes of blocks that cover the target, and leaves out each that the rest can do
+// without. Returns none if the steps run out first.
+fn pared(target: Block, blocks: [Block], named: [Int], edit steps_left: Int) -> List<Int>? {
+  var kept = copy named
+  for index in named {
+    // Leaving a block out can only uncover its own part of the target.
+    rest = all_but(kept, index)
+    match search(target.intersection(blocks[index]), blocks, rest, edit steps_left) {
+      :gap(_) => {}
+      :covered(_) => kept = rest
+      :undecided => return none
+    }
+  }
+
+  kept
+}
+
 // Looks for a member of `sets` that's in none of `others`.
 pub fn difference<S: BoxLike>(sets: [S], others: [S], limit: WorkLimit) -> Difference<S.Member> {
   blocks = blocks_of(others)
-  indexes = List.filled_by(others.size, index => index)
+  indexes = indexes_below(others.size)
   var is_settled = true
   for set in sets {
     var steps_left: Int = limit
@@ -28,3 +66,9 @@ pub fn difference<S: BoxLike>(sets: [S], others: [S], limit: WorkLimit) -> Diffe
 }
 
 fn blocks_of<S: BoxLike>(sets: [S]) -> List<Block> { sets.map(set => set.block()) }
+
+fn indexes_below(count: Size) -> List<Int> { List.filled_by(count, index => index) }
+
+fn all_but(indexes: [Int], left_out: Int) -> List<Int> {
+  indexes.filter(index => index != left_out)
+}

@@ -1,3 +1,4 @@
+import random { Rng }
 import ./assignments { PartialAssignment }
 import ./boxes { Box }
 import ./helpers { Few, assignment_of, box_of, pigeonholes }
@@ -15,6 +16,35 @@ fn all_but_sevens() -> List<Box> {
     Box(sides)
   })
 }
+
+const every_address = (0, 4_294_967_295)
+
+fn port_rules() -> Union<Box> {
+  Union([(0, 65_535), (0, 21), (23, 65_535)].map(ports => Box([every_address, ports])))
+}
+
+fn five_intervals() -> Union<Box> { intervals([(0, 9), (10, 19), (5, 14), (0, 4), (15, 19)]) }
+
+// Each says that one of three variables is true and another is false.
+fn six_pairs() -> Union<PartialAssignment> {
+  pairs = [(0, 1), (1, 2), (2, 0), (1, 0), (2, 1), (0, 2)]
+  Union(pairs.map(((yes, no)) => PartialAssignment(1000, [(yes, true), (no, false)])))
+}
+
+fn copies_and_a_square() -> Union<Box> {
+  Union([Box([(0, 9)]), Box([(0, 9)]), Box([(0, 9), (0, 9)])])
+}
+
+// Sets 0 to 399 tile a square, row by row. Set 400 is all of it but its rim.
+fn tiled_square() -> Union<Box> {
+  tiles = List.filled_by(400, tile => {
+    Box([tile / 20, tile % 20].map(at => (at * 1_000_000, at * 1_000_000 + 999_999)))
+  })
+
+  Union(tiles + [Box([(1, 19_999_998); 2])])
+}
+
+fn is_inner_tile(tile: Int) -> Bool { 0 < tile / 20 < 19 and 0 < tile % 20 < 19 }
 
 // Generated unions are small enough to list every case. A few of their sets are shorter.
 data SmallBox { ends: [(Few, Few); 2], kind: Few }
@@ -34,14 +64,36 @@ fn assignments_of(small: [SmallAssignment]) -> Union<PartialAssignment> {
   }))
 }
 
+// Generated lists often nest, which needs no search. These mostly cover each other only in groups.
+fn tangled_boxes(edit rng: Rng) -> Union<Box> {
+  Union(List.filled_by(16, _ => Box(List.filled_by(3, _ => {
+    low = rng.below(3)
+    (low, low + rng.between(1, 2))
+  }))))
+}
+
+fn tangled_assignments(edit rng: Rng) -> Union<PartialAssignment> {
+  Union(List.filled_by(20, _ => {
+    variables = rng.sample([0, 1, 2, 3, 4, 5], 3)
+    PartialAssignment(6, variables.map(variable => (variable, rng.chance(0.5))))
+  }))
+}
+
+fn tangled_points() -> List<List<Int>> {
+  List.filled_by(125, cell => [cell % 5, cell / 5 % 5, cell / 25].list())
+}
+
 fn every_point() -> List<List<Int>> {
   List.filled_by(4, x => [x].list()) + List.filled_by(16, cell => [cell % 4, cell / 4].list())
 }
 
-fn every_assignment() -> List<List<Bool>> {
-  List.filled_by(2, row => [row == 1].list())
-    + List.filled_by(16, row => List.filled_by(4, variable => (row >> variable) % 2 == 1))
+fn rows_of(variable_count: Size) -> List<List<Bool>> {
+  List.filled_by(1 << variable_count, row => {
+    List.filled_by(variable_count, variable => (row >> variable) % 2 == 1)
+  })
 }
+
+fn every_assignment() -> List<List<Bool>> { rows_of(1) + rows_of(4) }
 
 // These run from too few steps for any split to enough for all of them.
 const rising_limits: List<WorkLimit> = [0, 3, 10, 30, 100, 300, default_work_limit]
@@ -50,6 +102,106 @@ fn is_in_any<S: BoxLike>(sets: [S], member: S.Member) -> Bool { sets.any(set => 
 
 fn is_inside_one<S: BoxLike>(set: S, others: [S], cases: [S.Member]) -> Bool {
   others.any(other => cases.all(case => not set.has(case) or other.has(case)))
+}
+
+fn is_covered<S: BoxLike>(sets: [S], index: Int, by: [Int], cases: [S.Member]) -> Bool {
+  cases.all(case => not sets[index].has(case) or by.any(other => sets[other].has(case)))
+}
+
+fn is_only_in<S: BoxLike>(sets: [S], index: Int, member: S.Member) -> Bool {
+  sets[index].has(member) and sets.count(set => set.has(member)) == 1
+}
+
+fn expect_right_verdicts<S: BoxLike>(union: Union<S>, cases: [S.Member]) {
+  sets = union.sets
+  is_nested = List.filled_by(sets.size, index => {
+    is_inside_one(sets[index], sets[..index], cases)
+      or is_inside_one(sets[index], sets[index + 1..], cases)
+  })
+
+  var must_decide = copy is_nested
+  for limit in rising_limits {
+    verdicts = union.verdicts(limit)
+    expect verdicts.size == sets.size
+    for index, verdict in verdicts {
+      match verdict {
+        :needed(member) => expect is_only_in(sets, index, member)
+        :covered(by) => {
+          expect by.is_sorted() and not by.has(index) and is_covered(sets, index, by, cases)
+          expect (by.size == 1) == is_nested[index]
+          for at in 0..by.size {
+            expect not is_covered(sets, index, by[..at] + by[at + 1..], cases)
+          }
+        }
+        :undecided => expect not must_decide[index] and limit < default_work_limit
+      }
+
+      must_decide[index] = verdict is not :undecided
+    }
+  }
+}
+
+test "the verdicts on boxes agree with their listed points" (small: List<SmallBox>) {
+  expect_right_verdicts(boxes_of(small), every_point())
+}
+
+test "the verdicts on assignments agree with their listed members" (small: List<SmallAssignment>) {
+  expect_right_verdicts(assignments_of(small), every_assignment())
+}
+
+test "the verdicts on tangled sets agree with their listed members" (seed: Int) {
+  var rng = random.new(seed)
+  expect_right_verdicts(tangled_boxes(edit rng), tangled_points())
+  expect_right_verdicts(tangled_assignments(edit rng), rows_of(6))
+}
+
+test "a rule for all ports is needed for the one port that the others leave out" {
+  verdicts = port_rules().verdicts()
+  expect verdicts[0] is :needed([address, 22]) and 0 <= address <= 4_294_967_295
+  expect verdicts[1..] == [:covered([0]), :covered([0])]
+  expect port_rules().verdicts(0)[1..] == [:covered([0]), :covered([0])]
+}
+
+test "sets can cover each other" {
+  expect five_intervals().verdicts()
+    == [:covered([2, 3]), :covered([2, 4]), :covered([0, 1]), :covered([0]), :covered([1])]
+}
+
+test "assignments can be covered though none is redundant" {
+  expect six_pairs().redundant_sets().is_empty()
+  expect six_pairs().verdicts() == [[4, 5], [3, 5], [3, 4], [1, 2], [0, 2], [0, 1]].map(
+    by => Verdict<List<Bool>>.covered(by.list())
+  )
+}
+
+test "equal sets cover each other, and a set of another length is needed" {
+  union = copies_and_a_square()
+  verdicts = union.verdicts()
+  expect verdicts[..2] == [:covered([1]), :covered([0])]
+  expect verdicts[2] is :needed(point) and union.sets[2].has(point)
+}
+
+test "a set is needed for one point among 2^192" {
+  expect Union([Box([every_int; 3])].list() + all_but_sevens()).verdicts()[0] == :needed([7, 7, 7])
+}
+
+test "a verdict can name 400 sets" {
+  union = tiled_square()
+  verdicts = union.verdicts()
+  expect verdicts[400] == :covered(List.filled_by(400, tile => tile))
+  for tile in 0..400 {
+    if is_inner_tile(tile) {
+      expect verdicts[tile] == :covered([400])
+    } else {
+      expect verdicts[tile] is :needed(point) and is_only_in(union.sets, tile, point)
+    }
+  }
+}
+
+test "a set with no axes has one member" {
+  expect Union([Box([])]).verdicts(0) == [:needed([])]
+  expect Union([Box([]), Box([])]).verdicts(0) == [:covered([1]), :covered([0])]
+  expect intervals([]).verdicts().is_empty()
 }
 
 fn expect_right_comparisons<S: BoxLike of Equal>(
@@ -85,6 +237,12 @@ test "comparing assignments agrees with their listed members" (
   there: List<SmallAssignment>,
 ) {
   expect_right_comparisons(assignments_of(here), assignments_of(there), every_assignment())
+}
+
+test "comparing tangled sets agrees with their listed members" (seed: Int) {
+  var rng = random.new(seed)
+  expect_right_comparisons(tangled_boxes(edit rng), tangled_boxes(edit rng), tangled_points())
+  expect_right_comparisons(tangled_assignments(edit rng), tangled_assignments(edit rng), rows_of(6))
 }
 
 test "a comparison finds one point among 2^192" {

@@ -33,6 +33,9 @@ pub type WorkLimit = exact.WorkLimit
 
 pub const default_work_limit: WorkLimit = 100_000_000
 
+// Whether a set can go: `needed(member)`, `covered(indexes)` or `undecided`.
+pub type Verdict<Member> = exact.Verdict<Member>
+
 // What one union has that another lacks: `member(m)`, `nothing` or `undecided`.
 pub type Difference<Member> = exact.Difference<Member>
 
@@ -171,6 +174,15 @@ pub fn Union.estimate_contributions(
 // the first. No `inside` is itself listed, so all of the listed sets can be deleted together.
 pub fn Union.redundant_sets<S: Drawable + Nestable>(self) -> List<Redundancy> {
   nesting.find_redundant(@sets)
+}
+
+// Gives each set, in order, a member that no other set has, or else the ascending indexes of other
+// sets that cover it, none of which could be left out. Two covered sets may rely on each other.
+pub fn Union.verdicts<S: BoxLike>(
+  self,
+  limit: WorkLimit = default_work_limit,
+) -> List<Verdict<S.Member>> {
+  exact.verdicts(@sets, limit)
 }
 
 // Looks for a member that only this union has, and for one that only the other has.
