@@ -1,12 +1,21 @@
 // The answers that are exact, or else undecided. Each searches one set at a time, and gives every
 // set the whole work limit.
 import ./blocks { Block, BoxLike }
+import ./nesting { find_redundant }
 import ./search { search }
 
 pub type WorkLimit = Int where it >= 0
 
 // A set is needed for a member that no other has, or is covered by the sets at these indexes.
 pub type Verdict<Member> = needed(Member) | covered(List<Int>) | undecided
+
+// Every set is in one of these lists, which both ascend by index.
+pub data Trimming<Member> { deleted: List<Int>, kept: List<Kept<Member>> }
+
+pub data Kept<Member> { set: Int, reason: Reason<Member> }
+
+// A set is kept for a member that no other kept set has, or because the limit came first.
+pub type Reason<Member> = needed(Member) | undecided
 
 // What one union has that another lacks: this member at least, or nothing at all.
 pub type Difference<Member> = member(Member) | nothing | undecided
@@ -46,6 +55,28 @@ fn pared(target: Block, blocks: [Block], named: [Int], edit steps_left: Int) -> 
   }
 
   kept
+}
+
+pub fn trim<S: BoxLike>(sets: [S], limit: WorkLimit) -> Trimming<S.Member> {
+  blocks = blocks_of(sets)
+  redundant = find_redundant(sets).map(found => found.set)
+  var remaining = indexes_below(sets.size).filter(index => not redundant.has(index))
+  var kept = List<Kept<S.Member>>()
+  for set in reverse 0..sets.size {
+    if not remaining.has(set) { continue }
+
+    // A member that the rest lack is still this set's alone after more of them are deleted.
+    rest = all_but(remaining, set)
+    var steps_left: Int = limit
+    match search(blocks[set], blocks, rest, edit steps_left) {
+      :gap(point) => kept.push(Kept { set, reason: :needed(S.member_at(point)) })
+      :covered(_) => remaining = rest
+      :undecided => kept.push(Kept { set, reason: :undecided })
+    }
+  }
+
+  kept.reverse()
+  Trimming { deleted: indexes_below(sets.size).filter(index => not remaining.has(index)), kept }
 }
 
 // Looks for a member of `sets` that's in none of `others`.

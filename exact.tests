@@ -204,6 +204,79 @@ test "a set with no axes has one member" {
   expect intervals([]).verdicts().is_empty()
 }
 
+// Trims the slow way, by listing every case. It keeps the sets that were undecided.
+fn plainly_kept<S: BoxLike>(union: Union<S>, undecided: [Int], cases: [S.Member]) -> List<Int> {
+  var kept = List.filled_by(union.sets.size, index => index)
+  for found in union.redundant_sets() { kept.retain(index => index != found.set) }
+  for set in kept.reversed() {
+    others = kept.filter(index => index != set)
+    if not undecided.has(set) and is_covered(union.sets, set, others, cases) { kept = others }
+  }
+
+  kept
+}
+
+fn expect_right_trimmings<S: BoxLike>(union: Union<S>, cases: [S.Member]) {
+  sets = union.sets
+  indexes = List.filled_by(sets.size, index => index)
+  for limit in rising_limits {
+    trimming = union.trim(limit)
+    kept = trimming.kept.map(each => each.set)
+    undecided =
+      trimming.kept.filter_map(each => if each.reason is :undecided { each.set } else { none })
+    expect kept == plainly_kept(union, undecided, cases)
+    expect trimming.deleted == indexes.filter(index => not kept.has(index))
+    expect trimming.deleted.all(index => is_covered(sets, index, kept, cases))
+    for each in trimming.kept {
+      match each.reason {
+        :needed(member) => expect kept.filter(index => sets[index].has(member)) == [each.set]
+        :undecided => expect limit < default_work_limit
+      }
+    }
+  }
+}
+
+test "trimming boxes agrees with their listed points" (small: List<SmallBox>) {
+  expect_right_trimmings(boxes_of(small), every_point())
+}
+
+test "trimming assignments agrees with their listed members" (small: List<SmallAssignment>) {
+  expect_right_trimmings(assignments_of(small), every_assignment())
+}
+
+test "trimming tangled sets agrees with their listed members" (seed: Int) {
+  var rng = random.new(seed)
+  expect_right_trimmings(tangled_boxes(edit rng), tangled_points())
+  expect_right_trimmings(tangled_assignments(edit rng), rows_of(6))
+}
+
+expect port_rules().trim().deleted == [1, 2]
+expect six_pairs().trim().deleted == [3, 4, 5]
+expect copies_and_a_square().trim().deleted == [1]
+expect intervals([]).trim() == Trimming { deleted: [], kept: [] }
+
+test "trimming keeps enough of the sets that cover each other" {
+  trimming = five_intervals().trim()
+  expect trimming.deleted == [2, 3, 4] and trimming.kept.map(each => each.set) == [0, 1]
+  expect trimming.kept[0].reason is :needed([x]) and 0 <= x <= 9
+  expect trimming.kept[1].reason is :needed([x]) and 10 <= x <= 19
+}
+
+test "trimming with no steps deletes the redundant sets, and keeps those that it can't settle" {
+  trimming = five_intervals().trim(0)
+  expect trimming.deleted == [3, 4]
+  expect trimming.kept == [0, 1, 2].map(set => Kept<List<Int>> { set, reason: :undecided })
+}
+
+test "trimming deletes the redundant tiles first, so the set that they covered is kept" {
+  union = tiled_square()
+  trimming = union.trim()
+  expect trimming.deleted == List.filled_by(400, tile => tile).filter(is_inner_tile)
+  expect trimming.kept.last() is some(Kept { set: 400, reason: :needed(point) })
+    and union.sets[400].has(point)
+    and trimming.kept.count(each => union.sets[each.set].has(point)) == 1
+}
+
 fn expect_right_comparisons<S: BoxLike of Equal>(
   here: Union<S>,
   there: Union<S>,

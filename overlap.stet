@@ -36,6 +36,15 @@ pub const default_work_limit: WorkLimit = 100_000_000
 // Whether a set can go: `needed(member)`, `covered(indexes)` or `undecided`.
 pub type Verdict<Member> = exact.Verdict<Member>
 
+// The indexes of the sets that can be `deleted` together, and the sets that are `kept`, in order.
+pub type Trimming<Member> = exact.Trimming<Member>
+
+// The index of a `set` that trimming keeps, and the `reason`.
+pub type Kept<Member> = exact.Kept<Member>
+
+// Why a set is kept: `needed(member)`, which no other kept set has, or `undecided`.
+pub type Reason<Member> = exact.Reason<Member>
+
 // What one union has that another lacks: `member(m)`, `nothing` or `undecided`.
 pub type Difference<Member> = exact.Difference<Member>
 
@@ -177,12 +186,19 @@ pub fn Union.redundant_sets<S: Drawable + Nestable>(self) -> List<Redundancy> {
 }
 
 // Gives each set, in order, a member that no other set has, or else the ascending indexes of other
-// sets that cover it, none of which could be left out. Two covered sets may rely on each other.
+// sets that cover it, none of which could be left out. Two covered sets may rely on each other, so
+// use `trim` to choose what to delete.
 pub fn Union.verdicts<S: BoxLike>(
   self,
   limit: WorkLimit = default_work_limit,
 ) -> List<Verdict<S.Member>> {
   exact.verdicts(@sets, limit)
+}
+
+// Says which sets can be deleted together without losing a member. It deletes the redundant ones,
+// and then, from last to first, each that the others still kept are found to cover.
+pub fn Union.trim<S: BoxLike>(self, limit: WorkLimit = default_work_limit) -> Trimming<S.Member> {
+  exact.trim(@sets, limit)
 }
 
 // Looks for a member that only this union has, and for one that only the other has.
