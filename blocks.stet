@@ -34,10 +34,10 @@ pub fn Block.is_inside(self, other: Block) -> Bool {
 }
 
 // The points that both blocks have. There have to be some.
-pub fn Block.intersection(take self, other: Block) -> Block {
+pub fn Block.intersection(self, other: Block) -> Block {
   require other.axis_count == @axis_count
 
-  var sides = take @sides
+  var sides = copy @sides
   for axis, side in other.sides { narrow(edit sides, axis, side) }
   Block { axis_count: @axis_count, sides }
 }

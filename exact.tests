@@ -265,7 +265,7 @@ test "trimming keeps enough of the sets that cover each other" {
 test "trimming with no steps deletes the redundant sets, and keeps those that it can't settle" {
   trimming = five_intervals().trim(0)
   expect trimming.deleted == [3, 4]
-  expect trimming.kept == [0, 1, 2].map(set => Kept<List<Int>> { set, reason: :undecided })
+  expect trimming.kept.map(each => each.reason) == [:needed([0]), :undecided, :undecided]
 }
 
 test "trimming deletes the redundant tiles first, so the set that they covered is kept" {

@@ -1,8 +1,8 @@
 // Decides whether some blocks together cover another, without listing any points.
 //
-// The search splits the target's region at the ends of the other blocks' sides, until a part is
-// inside one block or outside them all. A limit only cuts it short, and never changes its course.
-import ./blocks { Block }
+// The search splits the target at the ends of the other blocks' sides, until a part is inside one
+// block or has a corner that's in none. A limit only cuts it short, and never changes its course.
+import ./blocks { Block, whole_axis }
 import ./boxes { Side }
 import ./covers { Cover }
 
@@ -15,7 +15,7 @@ pub fn search(target: Block, blocks: [Block], others: [Int], edit steps_left: In
     Trail.new(target, others.filter(index => blocks[index].axis_count == target.axis_count))
   loop {
     match trail.survey(blocks, edit steps_left) {
-      :clear => return :gap(trail.region.map(side => side.low))
+      :corner_is_free => return :gap(trail.region.map(side => side.low))
       :inside(index) => if trail.back_up(Cover.of(blocks, index)) is some(cover) {
         return :covered(cover.by)
       }
@@ -40,45 +40,51 @@ type Trail {
 // What the region's side and the live count were before a split, and what covers its first part.
 data Split { axis: Int, side: Side, live_count: Int, first: Cover? = none }
 
-// How a region lies among the blocks.
-type Survey = clear | inside(Int) | crossed_by(Int)
+// The region's lowest corner is in no block, or the region is inside one, or it has to be split.
+type Survey = corner_is_free | inside(Int) | crossed_by(Int)
 
 fn Trail.new(target: Block, take candidates: List<Int>) -> Trail {
-  region = List.filled_by(target.axis_count, axis => target.side(axis))
+  var region = List.filled(target.axis_count, whole_axis)
+  for axis, side in target.sides { region[axis] = side }
   Trail { region, live_count: candidates.size, candidates }
 }
 
-// Sets aside the blocks that miss the region. Of the rest, it picks the one with the fewest ends
-// that cut the region, since that leaves the fewest parts to search.
+// Sets aside the blocks that miss the region, and picks one to split it by. The fewer of a block's
+// ends cut the region, the fewer parts are left to search. One cut leaves no choice, so that's
+// always worth making. Otherwise only the blocks that have the corner stand in the way of an
+// answer.
 fn Trail.survey(edit self, blocks: [Block], edit steps_left: Int) -> Survey {
-  var best = Survey.clear, fewest = Int.max_value(), at = 0
+  var best = 0, fewest = Int.max_value(), is_corner_free = true, at = 0
   while at < @live_count {
     index = @candidates[at]
     steps_left -= blocks[index].sides.size
-    cuts = count_cuts(blocks[index], @region) else {
+    (low_cuts, high_cuts) = count_cuts(blocks[index], @region) else {
       @live_count -= 1
       @candidates.swap(at, @live_count)
       continue
     }
 
+    (cuts, has_corner) = (low_cuts + high_cuts, low_cuts == 0)
     if cuts == 0 { return :inside(index) }
-    if cuts < fewest { (best, fewest) = (:crossed_by(index), cuts) }
+    if cuts < fewest and (cuts == 1 or has_corner) { (best, fewest) = (index, cuts) }
+    is_corner_free &= not has_corner
     at += 1
   }
 
-  best
+  if is_corner_free { :corner_is_free } else { :crossed_by(best) }
 }
 
-// How many ends of the block's sides fall within the region, or none if the two don't overlap.
-fn count_cuts(block: Block, region: [Side]) -> Int? {
-  var cuts = 0
+// How many low and high ends of the block's sides cut the region, or none if the two don't overlap.
+fn count_cuts(block: Block, region: [Side]) -> (Int, Int)? {
+  var low_cuts = 0, high_cuts = 0
   for axis, side in block.sides {
     span = region[axis]
     if side.low > span.high or side.high < span.low { return none }
-    cuts += Int(side.low > span.low) + Int(side.high < span.high)
+    low_cuts += Int(side.low > span.low)
+    high_cuts += Int(side.high < span.high)
   }
 
-  cuts
+  (low_cuts, high_cuts)
 }
 
 // Splits the region at one end of a block that crosses it, and goes on with the part beyond that.

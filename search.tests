@@ -1,6 +1,6 @@
 import ./assignments { PartialAssignment }
 import ./boxes { Box }
-import ./helpers { Few, box_of }
+import ./helpers { Few, box_of, pigeonholes }
 
 // Searches the first set among all the others.
 fn search_first<S: blocks.BoxLike>(sets: [S], limit: Int) -> Finding {
@@ -38,7 +38,7 @@ test "sets that make no difference don't multiply the work" {
   // The last eight cover everything. The 60 before them are split first, and have 2^60 parts.
   var sets = [PartialAssignment(200, [])].list()
   for pair in 0..60 {
-    sets.push(PartialAssignment(200, [(2 * pair, true), (2 * pair + 1, true)]))
+    sets.push(PartialAssignment(200, [(2 * pair, false), (2 * pair + 1, false)]))
   }
 
   for bits in 0..8 {
@@ -46,4 +46,11 @@ test "sets that make no difference don't multiply the work" {
   }
 
   expect search_first(sets, 100_000) == :covered(Set.of(List.filled_by(8, at => 61 + at)))
+}
+
+test "a gap is found in few steps, though most ways of splitting lead to a hard part" {
+  // If two pigeons may share a hole, there's room for the rest, but only if no hole is wasted.
+  var sets = pigeonholes(12)
+  sets.swap(0, each(13, 500, 948))
+  expect search_first(sets, 1_000_000) is :gap(_)
 }

@@ -1,0 +1,137 @@
+// Runs the exact answers at full size and the default limit, where each has to take under 10 s.
+import overlap { BoxLike, Union }
+import random { Rng }
+import overlap/assignments { PartialAssignment }
+import overlap/boxes { Box }
+
+const axis_ends = [4_294_967_295, 4_294_967_295, 65_535, 65_535]
+
+data Wrong { what: Text }
+
+fn check(what: Str, holds: Bool) {
+  if not holds { fail Wrong { what } }
+}
+
+fn in_time<T: Owned>(what: Str, work: fn() -> T) -> T {
+  start = Clock.monotonic()
+  answer = work()
+  took = Clock.monotonic() - start
+  Console.print("{what}: {took.ms()} ms")
+  check("{what} takes under 10 s", took < 10s)
+  answer
+}
+
+fn check_clean_up<S: BoxLike + Copy>(title: Str, union: Union<S>, edit rng: Rng) {
+  sets = union.sets
+  for index, verdict in in_time("{title}, verdicts", () => union.verdicts()) {
+    match verdict {
+      :needed(member) => check(
+        "{title}: set {index} alone has its member",
+        sets[index].has(member) and sets.count(set => set.has(member)) == 1,
+      )
+      :covered(by) => for _ in 0..20 {
+        member = sets[index].draw(edit rng)
+        check("{title}: set {index} is covered", by.any(other => sets[other].has(member)))
+      }
+      :undecided => check("{title}: set {index} has a verdict", false)
+    }
+  }
+
+  trimming = in_time("{title}, trimming", () => union.trim())
+  kept = Union(trimming.kept.map(each => sets[each.set]))
+  check("{title}: trimming loses nothing", union.compare(kept).only_here is :nothing)
+  for each in trimming.kept {
+    check(
+      "{title}: kept set {each.set} is needed",
+      each.reason is :needed(member)
+        and sets[each.set].has(member)
+        and kept.sets.count(set => set.has(member)) == 1,
+    )
+  }
+}
+
+fn network(edit rng: Rng) -> (Int, Int) {
+  size = 1 << rng.between(24, 32)
+  first = rng.below((1 << 32) / size) * size
+  (first, first + size - 1)
+}
+
+// A range that's `percent` of its axis, unless it's cut off by one of the axis's ends.
+fn stretch(axis: Int, percent: Int, edit rng: Rng) -> (Int, Int) {
+  length = axis_ends[axis] * percent / 100
+  low = rng.between(-length, axis_ends[axis])
+  (max(low, 0), min(low + length, axis_ends[axis]))
+}
+
+fn network_rule(edit rng: Rng) -> Box {
+  Box([network(edit rng), network(edit rng), (0, 65_535), stretch(3, 20, edit rng)])
+}
+
+fn wide_rule(edit rng: Rng) -> Box { Box(List.filled_by(4, axis => stretch(axis, 60, edit rng))) }
+
+// Rules like these cross each other, so most are covered only by dozens together.
+fn crossing_rule(edit rng: Rng) -> Box {
+  var ranges = axis_ends.map(end => (0, end))
+  for axis in rng.sample([0, 1, 2, 3], 2) { ranges[axis] = stretch(axis, 20, edit rng) }
+  Box(ranges)
+}
+
+// Each axis is cut into 125 strips, and each strip is covered only by all of another axis's.
+fn strip(index: Int) -> Box {
+  var ranges = [(0, 1249); 4]
+  ranges[index % 4] = (index / 4 * 10, index / 4 * 10 + 9)
+  Box(ranges)
+}
+
+fn random_assignment(edit rng: Rng) -> PartialAssignment {
+  variables = rng.sample(List.filled_by(1000, variable => variable), 3)
+  PartialAssignment(1000, variables.map(variable => (variable, rng.chance(0.5))))
+}
+
+// Variable 12p + h says that pigeon p is in hole h. One of 13 pigeons has no hole, or two share.
+fn pigeonholes() -> Union<PartialAssignment> {
+  var sets = List.filled_by(13, pigeon => {
+    PartialAssignment(156, List.filled_by(12, hole => (12 * pigeon + hole, false)))
+  })
+
+  for hole in 0..12 {
+    for first in 0..13 {
+      for second in first + 1..13 {
+        sets.push(PartialAssignment(156, [(12 * first + hole, true), (12 * second + hole, true)]))
+      }
+    }
+  }
+
+  Union(sets)
+}
+
+fn check_too_hard() {
+  (hard, everything) = (pigeonholes(), Union([PartialAssignment(156, [])]))
+  comparison = in_time("pigeonholes, comparing", () => hard.compare(everything))
+  check("there are 949 sets", hard.sets.size == 949)
+  check("the pigeonholes have nothing more", comparison.only_here is :nothing)
+  check("the pigeonholes lack no member", comparison.only_there is not :member(_))
+}
+
+// Each point takes a split of its own, one inside another.
+fn check_deep_search() {
+  points = Union(List.filled_by(50_000, at => Box([(at, at)])))
+  comparison = Union([Box([(0, 49_999)])]).compare(points, Int.max_value())
+  check("50,000 points cover their range", comparison.only_here is :nothing)
+}
+
+fn main() {
+  var rng = random.new(1)
+  check_clean_up("networks", Union(List.filled_by(500, _ => network_rule(edit rng))), edit rng)
+  check_clean_up("wide rules", Union(List.filled_by(500, _ => wide_rule(edit rng))), edit rng)
+  check_clean_up("crossing", Union(List.filled_by(500, _ => crossing_rule(edit rng))), edit rng)
+  check_clean_up("strips", Union(List.filled_by(500, strip)), edit rng)
+  check_clean_up(
+    "3 of 1,000",
+    Union(List.filled_by(500, _ => random_assignment(edit rng))),
+    edit rng,
+  )
+  check_clean_up("pigeonholes", pigeonholes(), edit rng)
+  check_too_hard()
+  check_deep_search()
+}
