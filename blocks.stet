@@ -25,20 +25,36 @@ pub fn Block.new(axis_count: Size, take sides: Map<Int, Side>) -> Block {
 
 pub fn Block.side(self, axis: Int) -> Side { @sides.get(axis) else whole_axis }
 
+// What it means for a point to be in a block.
+pub spec fn Block.covers(self, point: [Int]) -> Bool {
+  point.size == @axis_count and every axis, side in @sides { side.low <= point[axis] <= side.high }
+}
+
 pub fn Block.has(self, point: [Int]) -> Bool {
+  claim result == @covers(point)
+
   point.size == @axis_count and @sides.all((axis, side) => side.has(point[axis]))
 }
 
 pub fn Block.is_inside(self, other: Block) -> Bool {
+  claim if result {
+    every point: [Int] {
+      if @covers(point) { other.covers(point) }
+    }
+  }
+
   other.axis_count == @axis_count and other.sides.all((axis, side) => @side(axis).is_inside(side))
 }
 
 // The points that both blocks have. There have to be some.
 pub fn Block.intersection(self, other: Block) -> Block {
   require other.axis_count == @axis_count
+  claim every point: [Int] {
+    result.covers(point) == (@covers(point) and other.covers(point))
+  }
 
   var sides = copy @sides
-  for axis, side in other.sides { narrow(edit sides, axis, side) }
+  narrow(edit sides, other.sides)
   Block { axis_count: @axis_count, sides }
 }
 
@@ -47,20 +63,43 @@ pub fn Block.intersection(self, other: Block) -> Block {
 pub fn Block.joined(take self, other: Block, axis: Int) -> Block {
   require other.axis_count == @axis_count, 0 <= axis < @axis_count
   require meet(@side(axis), other.side(axis))
+  claim every point: [Int] {
+    if result.covers(point) { (old self).covers(point) or other.covers(point) }
+  }
 
   (mine, theirs) = (@side(axis), other.side(axis))
   var sides = take @sides
-  for limited, side in other.sides {
-    if limited != axis { narrow(edit sides, limited, side) }
-  }
-
+  sides.swap_remove(axis)
+  narrow(edit sides, other.sides)
   sides[axis] = Side { low: min(mine.low, theirs.low), high: max(mine.high, theirs.high) }
   Block { axis_count: @axis_count, sides }
 }
 
-fn narrow(edit sides: Map<Int, Side>, axis: Int, limit: Side) {
-  edit side = sides.get_or_insert(axis, limit)
-  side = Side { low: max(side.low, limit.low), high: min(side.high, limit.high) }
+// Cuts each side down to what it shares with the limit on its axis.
+fn narrow(edit sides: Map<Int, Side>, limits: Map<Int, Side>) {
+  claim every axis: Int {
+    is_shared(sides.get(axis), (old sides).get(axis), limits.get(axis))
+  }
+
+  for axis, limit in limits {
+    invariant every at: Int {
+      is_shared(
+        sides.get(at),
+        (old sides).get(at),
+        if _rest.has(at) { none } else { limits.get(at) },
+      )
+    }
+
+    edit side = sides.get_or_insert(axis, limit)
+    side = Side { low: max(side.low, limit.low), high: min(side.high, limit.high) }
+  }
+}
+
+// Whether a side has just what two others both have. One that's none is a whole axis.
+spec fn is_shared(shared: Side?, first: Side?, second: Side?) -> Bool {
+  a = first else return shared == second
+  b = second else return shared == first
+  shared is some(side) and side.low == max(a.low, b.low) and side.high == min(a.high, b.high)
 }
 
 // Whether there's no whole number between two sides.

@@ -4,19 +4,41 @@
 // block or has a corner that's in none. A limit only cuts it short, and never changes its course.
 import ./blocks { Block, whole_axis }
 import ./boxes { Side }
-import ./covers { Cover }
+import ./covers { Cover, is_in }
 
 pub type Finding = gap(List<Int>) | covered(Set<Int>) | undecided
 
 // Looks for a point of the target that's in none of the blocks at the indexes in `others`. It takes
 // a step for each side that it compares with a region, and won't split one once the steps run out.
 pub fn search(target: Block, blocks: [Block], others: [Int], edit steps_left: Int) -> Finding {
+  claim if result is :gap(point) {
+    target.covers(point) and every index in others { not is_in(point, blocks, index) }
+  }
+
+  claim if result is :covered(by) {
+    (every index in by { others.has(index) }) and every point: [Int] {
+      if target.covers(point) {
+        any index in by { is_in(point, blocks, index) }
+      }
+    }
+  }
+
   var trail =
     Trail.new(target, others.filter(index => blocks[index].axis_count == target.axis_count))
   loop {
+    invariant trail.holds(blocks, others)
+
     match trail.survey(blocks, edit steps_left) {
-      :corner_is_free => return :gap(trail.region.map(side => side.low))
+      :corner_is_free => {
+        point = trail.region.map(side => side.low)
+        if not target.has(point) or others.any(index => blocks[index].has(point)) {
+          panic("the search found a gap that isn't one")
+        }
+
+        return :gap(point)
+      }
       :inside(index) => if trail.back_up(Cover.of(blocks, index)) is some(cover) {
+        if not target.is_inside(cover.block) { panic("the search missed a part of its target") }
         return :covered(cover.by)
       }
       :crossed_by(index) => {
@@ -43,6 +65,13 @@ data Split { axis: Int, side: Side, live_count: Int, first: Cover? = none }
 // The region's lowest corner is in no block, or the region is inside one, or it has to be split.
 type Survey = corner_is_free | inside(Int) | crossed_by(Int)
 
+// The trail only names the allowed blocks, and each cover that it has saved is true.
+spec fn Trail.holds(self, blocks: [Block], allowed: [Int]) -> Bool {
+  (every index in @candidates { allowed.has(index) }) and every split in @splits {
+    if split.first is some(cover) { cover.holds(blocks, allowed) }
+  }
+}
+
 fn Trail.new(target: Block, take candidates: List<Int>) -> Trail {
   var region = List.filled(target.axis_count, whole_axis)
   for axis, side in target.sides { region[axis] = side }
@@ -54,6 +83,9 @@ fn Trail.new(target: Block, take candidates: List<Int>) -> Trail {
 // always worth making. Otherwise only the blocks that have the corner stand in the way of an
 // answer.
 fn Trail.survey(edit self, blocks: [Block], edit steps_left: Int) -> Survey {
+  claim every index in @candidates { (old @candidates).has(index) }
+  claim if result is :inside(index) { (old @candidates).has(index) }
+
   var best = 0, fewest = Int.max_value(), is_corner_free = true, at = 0
   while at < @live_count {
     index = @candidates[at]
@@ -113,6 +145,14 @@ fn Trail.split(edit self, take split: Split, avoided: Side) {
 // Takes a cover of the region, and moves to the next part that's left to search. If there's none,
 // it returns a cover of the whole target.
 fn Trail.back_up(edit self, take found: Cover) -> Cover? {
+  claim every blocks: [Block] {
+    every allowed: [Int] {
+      if (old self).holds(blocks, allowed) and (old found).holds(blocks, allowed) {
+        @holds(blocks, allowed) and if result is some(cover) { cover.holds(blocks, allowed) }
+      }
+    }
+  }
+
   var cover = found
   while @splits.pop() is some(split) {
     @region[split.axis] = split.side
