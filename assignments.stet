@@ -107,17 +107,29 @@ pub PartialAssignment is BoxLike {
   fn block(self) -> Block {
     var sides = Map<Int, Side>()
     for variable, value in @fixed {
-      sides[variable] = if value { true_side } else { false_side }
+      invariant every at, side in sides { @fixed.has(at) and side == side_for(@fixed[at]) }
+      invariant every at, _ in @fixed { _rest.has(at) or sides.has(at) }
+
+      sides[variable] = side_for(value)
     }
 
     Block(@variable_count, sides)
   }
 
   fn member_at(point: [Int]) -> List<Bool> { point.map(coordinate => coordinate > 0) }
+
+  spec fn contains(self, values: List<Bool>) -> Bool { @covers(values) }
+  spec fn member_for(point: [Int]) -> List<Bool> { point.map(coordinate => coordinate > 0) }
+  spec fn point_for(values: List<Bool>) -> [Int] { values.map(value => Int(value)) }
 }
 
-const true_side = Side { low: 1, high: Int.max_value() }
-const false_side = Side { low: Int.min_value(), high: 0 }
+fn side_for(value: Bool) -> Side {
+  if value {
+    Side { low: 1, high: Int.max_value() }
+  } else {
+    Side { low: Int.min_value(), high: 0 }
+  }
+}
 
 // What it means for a full assignment to be a member.
 pub spec fn PartialAssignment.covers(self, values: [Bool]) -> Bool {

@@ -5,9 +5,22 @@ import ./overlap { Drawable, Nestable }
 internal trait BoxLike: Drawable + Nestable {
   // Returns the points that stand for this set's members.
   block(self) -> Block
+    claim stands_for(result, self)
 
   // Returns the member that a point stands for.
   member_at(point: [Int]) -> Self.Member
+    claim identical(result, Self.member_for(point))
+
+  // For claims: whether this is a member, the member for a point, and some point for a member.
+  spec contains(self, member: Self.Member) -> Bool
+  spec member_for(point: [Int]) -> Self.Member
+  spec point_for(member: Self.Member) -> [Int]
+}
+
+// Whether a block has just the points that stand for a set's members, and one for each of them.
+internal spec fn stands_for<S: BoxLike>(block: Block, set: S) -> Bool {
+  (every point: [Int] { block.covers(point) == set.contains(S.member_for(point)) })
+    and every member: S.Member { set.contains(member) == block.covers(S.point_for(member)) }
 }
 
 pub const whole_axis = Side { low: Int.min_value(), high: Int.max_value() }

@@ -94,11 +94,21 @@ pub Box is Nestable {
 pub Box is BoxLike {
   fn block(self) -> Block {
     var sides = Map<Int, Side>()
-    for axis, side in @sides { sides[axis] = side }
+    for axis, side in @sides {
+      invariant every at: Int { sides.get(at) == @sides[..axis].get(at) }
+
+      sides[axis] = side
+    }
+
+    prove every axis, side in @sides { sides.get(axis) == side }
     Block(@sides.size, sides)
   }
 
   fn member_at(point: [Int]) -> List<Int> { copy point }
+
+  spec fn contains(self, point: List<Int>) -> Bool { @covers(point) }
+  spec fn member_for(point: [Int]) -> List<Int> { point }
+  spec fn point_for(point: List<Int>) -> [Int] { point }
 }
 
 // What it means for a point to be in a box.

@@ -1,6 +1,6 @@
 // The answers that are exact, or else undecided. Each searches one set at a time, and gives every
 // set the whole work limit.
-import ./blocks { Block, BoxLike }
+import ./blocks { Block, BoxLike, stands_for }
 import ./nesting { find_redundant }
 import ./search { search }
 
@@ -81,10 +81,18 @@ pub fn trim<S: BoxLike>(sets: [S], limit: WorkLimit) -> Trimming<S.Member> {
 
 // Looks for a member of `sets` that's in none of `others`.
 pub fn difference<S: BoxLike>(sets: [S], others: [S], limit: WorkLimit) -> Difference<S.Member> {
+  claim is_true_difference(result, sets, others)
+
   blocks = blocks_of(others)
   indexes = indexes_below(others.size)
   var is_settled = true
-  for set in sets {
+  for at, set in sets {
+    invariant if is_settled {
+      every member: S.Member {
+        if is_in_any(member, sets[..at]) { is_in_any(member, others) }
+      }
+    }
+
     var steps_left: Int = limit
     match search(set.block(), blocks, indexes, edit steps_left) {
       :gap(point) => return :member(S.member_at(point))
@@ -96,10 +104,32 @@ pub fn difference<S: BoxLike>(sets: [S], others: [S], limit: WorkLimit) -> Diffe
   if is_settled { :nothing } else { :undecided }
 }
 
-fn blocks_of<S: BoxLike>(sets: [S]) -> List<Block> { sets.map(set => set.block()) }
+fn blocks_of<S: BoxLike>(sets: [S]) -> List<Block> {
+  claim result.size == sets.size and every index, set in sets { stands_for(result[index], set) }
+
+  sets.map(set => set.block())
+}
 
 fn indexes_below(count: Size) -> List<Int> { List.filled_by(count, index => index) }
 
 fn all_but(indexes: [Int], left_out: Int) -> List<Int> {
   indexes.filter(index => index != left_out)
+}
+
+pub spec fn is_true_difference<S: BoxLike>(
+  difference: Difference<S.Member>,
+  sets: [S],
+  others: [S],
+) -> Bool {
+  match difference {
+    :member(member) => is_in_any(member, sets) and not is_in_any(member, others)
+    :nothing => every member: S.Member {
+      if is_in_any(member, sets) { is_in_any(member, others) }
+    }
+    :undecided => true
+  }
+}
+
+spec fn is_in_any<S: BoxLike>(member: S.Member, sets: [S]) -> Bool {
+  any set in sets { set.contains(member) }
 }

@@ -207,6 +207,9 @@ pub fn Union.compare<S: BoxLike>(
   other: Union<S>,
   limit: WorkLimit = default_work_limit,
 ) -> Comparison<S.Member> {
+  claim exact.is_true_difference(result.only_here, @sets, other.sets)
+  claim exact.is_true_difference(result.only_there, other.sets, @sets)
+
   Comparison {
     only_here: exact.difference(@sets, other.sets, limit),
     only_there: exact.difference(other.sets, @sets, limit),

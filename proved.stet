@@ -6,7 +6,7 @@ import ./assignments { PartialAssignment }
 import ./boxes { Box }
 import ./estimates { estimate_count }
 import ./nesting { is_reported }
-import ./overlap { Accuracy, Drawable, Estimate, Fraction, Redundancy, Union }
+import ./overlap { Accuracy, Drawable, Estimate, Fraction, Redundancy, Union, WorkLimit }
 import ./ranking { Ranking }
 
 // These two have the generic functions below proved for each built-in kind.
@@ -218,4 +218,17 @@ pub fn redundant_assignments(union: Union<PartialAssignment>) -> List<Redundancy
   }
 
   union.redundant_sets()
+}
+
+// These two have the claims of the exact answers proved for each built-in kind.
+pub fn settle_boxes(union: Union<Box>, other: Union<Box>, limit: WorkLimit) {
+  _ = union.compare(other, limit)
+}
+
+pub fn settle_assignments(
+  union: Union<PartialAssignment>,
+  other: Union<PartialAssignment>,
+  limit: WorkLimit,
+) {
+  _ = union.compare(other, limit)
 }
