@@ -1,6 +1,7 @@
 // The answers that are exact, or else undecided. Each searches one set at a time, and gives every
 // set the whole work limit.
 import ./blocks { Block, BoxLike, stands_for }
+import ./covers { is_in }
 import ./nesting { find_redundant }
 import ./search { search }
 
@@ -23,12 +24,23 @@ pub type Difference<Member> = member(Member) | nothing | undecided
 pub data Comparison<Member> { only_here: Difference<Member>, only_there: Difference<Member> }
 
 pub fn verdicts<S: BoxLike>(sets: [S], limit: WorkLimit) -> List<Verdict<S.Member>> {
+  claim result.size == sets.size
+  claim every index, verdict in result { is_true_verdict(verdict, sets, index) }
+
   blocks = blocks_of(sets)
-  List.filled_by(sets.size, index => verdict<S>(blocks, index, limit))
+  List.filled_by(sets.size, index => verdict_on(index, sets, blocks, limit))
 }
 
-fn verdict<S: BoxLike>(blocks: [Block], index: Int, limit: WorkLimit) -> Verdict<S.Member> {
-  others = all_but(indexes_below(blocks.size), index)
+fn verdict_on<S: BoxLike>(
+  index: Int,
+  sets: [S],
+  blocks: [Block],
+  limit: WorkLimit,
+) -> Verdict<S.Member> {
+  proved require 0 <= index < sets.size and all_stand_for(blocks, sets)
+  claim is_true_verdict(result, sets, index)
+
+  others = all_but(indexes_below(sets.size), index)
   var steps_left: Int = limit
   match search(blocks[index], blocks, others, edit steps_left) {
     :gap(point) => :needed(S.member_at(point))
@@ -43,8 +55,21 @@ fn verdict<S: BoxLike>(blocks: [Block], index: Int, limit: WorkLimit) -> Verdict
 // Takes the indexes of blocks that cover the target, and leaves out each that the rest can do
 // without. Returns none if the steps run out first.
 fn pared(target: Block, blocks: [Block], named: [Int], edit steps_left: Int) -> List<Int>? {
+  proved require ascends(named) and is_cover(named, target, blocks)
+  claim if result is some(kept) {
+    ascends(kept) and is_cover(kept, target, blocks) and every index in kept {
+      named.has(index) and is_relied_on(index, kept, target, blocks)
+    }
+  }
+
   var kept = copy named
-  for index in named {
+  for at, index in named {
+    invariant ascends(kept) and is_cover(kept, target, blocks)
+    invariant every other in kept { named.has(other) }
+    invariant every done in named[..at] {
+      if kept.has(done) { is_relied_on(done, kept, target, blocks) }
+    }
+
     // Leaving a block out can only uncover its own part of the target.
     rest = all_but(kept, index)
     match search(target.intersection(blocks[index]), blocks, rest, edit steps_left) {
@@ -105,15 +130,46 @@ pub fn difference<S: BoxLike>(sets: [S], others: [S], limit: WorkLimit) -> Diffe
 }
 
 fn blocks_of<S: BoxLike>(sets: [S]) -> List<Block> {
-  claim result.size == sets.size and every index, set in sets { stands_for(result[index], set) }
+  claim all_stand_for(result, sets)
 
   sets.map(set => set.block())
 }
 
-fn indexes_below(count: Size) -> List<Int> { List.filled_by(count, index => index) }
+fn indexes_below(count: Size) -> List<Int> {
+  claim ascends(result) and every index: Int { result.has(index) == (0 <= index < count) }
+
+  List.filled_by(count, index => index)
+}
 
 fn all_but(indexes: [Int], left_out: Int) -> List<Int> {
+  claim every index: Int {
+    result.has(index) == (indexes.has(index) and index != left_out)
+  }
+
+  claim if ascends(indexes) { ascends(result) }
+
   indexes.filter(index => index != left_out)
+}
+
+pub spec fn is_true_verdict<S: BoxLike>(verdict: Verdict<S.Member>, sets: [S], index: Int) -> Bool {
+  match verdict {
+    :needed(member) => is_in_set(member, sets, index)
+      and every other in 0..sets.size { other == index or not is_in_set(member, sets, other) }
+    :covered(by) => ascends(by)
+      and (every other in by { 0 <= other < sets.size and other != index })
+      and (every member: S.Member {
+        if is_in_set(member, sets, index) {
+          any other in by { is_in_set(member, sets, other) }
+        }
+      })
+      and every named in by {
+        any member: S.Member {
+          is_in_set(member, sets, index)
+            and every other in by { other == named or not is_in_set(member, sets, other) }
+        }
+      }
+    :undecided => true
+  }
 }
 
 pub spec fn is_true_difference<S: BoxLike>(
@@ -132,4 +188,32 @@ pub spec fn is_true_difference<S: BoxLike>(
 
 spec fn is_in_any<S: BoxLike>(member: S.Member, sets: [S]) -> Bool {
   any set in sets { set.contains(member) }
+}
+
+spec fn is_in_set<S: BoxLike>(member: S.Member, sets: [S], index: Int) -> Bool {
+  0 <= index < sets.size and sets[index].contains(member)
+}
+
+spec fn ascends(indexes: [Int]) -> Bool {
+  every later in 0..indexes.size {
+    every earlier in 0..later { indexes[earlier] < indexes[later] }
+  }
+}
+
+spec fn all_stand_for<S: BoxLike>(blocks: [Block], sets: [S]) -> Bool {
+  blocks.size == sets.size and every index, set in sets { stands_for(blocks[index], set) }
+}
+
+spec fn is_cover(by: [Int], target: Block, blocks: [Block]) -> Bool {
+  every point: [Int] {
+    if target.covers(point) {
+      any index in by { is_in(point, blocks, index) }
+    }
+  }
+}
+
+spec fn is_relied_on(index: Int, by: [Int], target: Block, blocks: [Block]) -> Bool {
+  any point: [Int] {
+    target.covers(point) and every other in by { other == index or not is_in(point, blocks, other) }
+  }
 }

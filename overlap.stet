@@ -192,6 +192,9 @@ pub fn Union.verdicts<S: BoxLike>(
   self,
   limit: WorkLimit = default_work_limit,
 ) -> List<Verdict<S.Member>> {
+  claim result.size == @sets.size
+  claim every index, verdict in result { exact.is_true_verdict(verdict, @sets, index) }
+
   exact.verdicts(@sets, limit)
 }
 

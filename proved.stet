@@ -222,6 +222,7 @@ pub fn redundant_assignments(union: Union<PartialAssignment>) -> List<Redundancy
 
 // These two have the claims of the exact answers proved for each built-in kind.
 pub fn settle_boxes(union: Union<Box>, other: Union<Box>, limit: WorkLimit) {
+  _ = union.verdicts(limit)
   _ = union.compare(other, limit)
 }
 
@@ -230,5 +231,6 @@ pub fn settle_assignments(
   other: Union<PartialAssignment>,
   limit: WorkLimit,
 ) {
+  _ = union.verdicts(limit)
   _ = union.compare(other, limit)
 }
