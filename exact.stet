@@ -2,7 +2,7 @@
 // set the whole work limit.
 import ./blocks { Block, BoxLike, stands_for }
 import ./covers { is_in }
-import ./nesting { find_redundant }
+import ./nesting { find_redundant, nests_consistently }
 import ./search { search }
 
 pub type WorkLimit = Int where it >= 0
@@ -83,11 +83,26 @@ fn pared(target: Block, blocks: [Block], named: [Int], edit steps_left: Int) -> 
 }
 
 pub fn trim<S: BoxLike>(sets: [S], limit: WorkLimit) -> Trimming<S.Member> {
+  claim is_true_trimming(result, sets)
+
   blocks = blocks_of(sets)
-  redundant = find_redundant(sets).map(found => found.set)
-  var remaining = indexes_below(sets.size).filter(index => not redundant.has(index))
+  var remaining = not_redundant(sets)
   var kept = List<Kept<S.Member>>()
   for set in reverse 0..sets.size {
+    invariant loses_nothing(remaining, sets)
+    invariant every index in remaining { 0 <= index < sets.size }
+    invariant every each in kept {
+      each.set >= set and remaining.has(each.set) and has_true_reason(each, remaining, sets)
+    }
+
+    invariant every index in remaining {
+      index < set or any each in kept { each.set == index }
+    }
+
+    invariant every later in 0..kept.size {
+      every earlier in 0..later { kept[earlier].set > kept[later].set }
+    }
+
     if not remaining.has(set) { continue }
 
     // A member that the rest lack is still this set's alone after more of them are deleted.
@@ -102,6 +117,27 @@ pub fn trim<S: BoxLike>(sets: [S], limit: WorkLimit) -> Trimming<S.Member> {
 
   kept.reverse()
   Trimming { deleted: indexes_below(sets.size).filter(index => not remaining.has(index)), kept }
+}
+
+fn not_redundant<S: BoxLike>(sets: [S]) -> List<Int> {
+  claim loses_nothing(result, sets) and every index in result { 0 <= index < sets.size }
+
+  prove nests_consistently(sets)
+  redundant = find_redundant(sets)
+  outermost =
+    indexes_below(sets.size).filter(index => not redundant.any(found => found.set == index))
+  prove every index in 0..sets.size {
+    outermost.has(index) == not nesting.is_reported(redundant, index)
+  }
+
+  prove every found in redundant { outermost.has(found.inside) }
+  prove every found in redundant {
+    every member: S.Member {
+      if is_in_set(member, sets, found.set) { is_in_set(member, sets, found.inside) }
+    }
+  }
+
+  outermost
 }
 
 // Looks for a member of `sets` that's in none of `others`.
@@ -170,6 +206,30 @@ pub spec fn is_true_verdict<S: BoxLike>(verdict: Verdict<S.Member>, sets: [S], i
       }
     :undecided => true
   }
+}
+
+pub spec fn is_true_trimming<S: BoxLike>(trimming: Trimming<S.Member>, sets: [S]) -> Bool {
+  kept = trimming.kept.map(each => each.set)
+  ascends(kept)
+    and ascends(trimming.deleted)
+    and (every index in kept + trimming.deleted { 0 <= index < sets.size })
+    and (every index in 0..sets.size { trimming.deleted.has(index) != kept.has(index) })
+    and loses_nothing(kept, sets)
+    and every each in trimming.kept { has_true_reason(each, kept, sets) }
+}
+
+spec fn loses_nothing<S: BoxLike>(kept: [Int], sets: [S]) -> Bool {
+  every member: S.Member {
+    if is_in_any(member, sets) {
+      any index in kept { is_in_set(member, sets, index) }
+    }
+  }
+}
+
+spec fn has_true_reason<S: BoxLike>(each: Kept<S.Member>, kept: [Int], sets: [S]) -> Bool {
+  :needed(member) = each.reason else return true
+  is_in_set(member, sets, each.set)
+    and every other in kept { other == each.set or not is_in_set(member, sets, other) }
 }
 
 pub spec fn is_true_difference<S: BoxLike>(

@@ -201,6 +201,8 @@ pub fn Union.verdicts<S: BoxLike>(
 // Says which sets can be deleted together without losing a member. It deletes the redundant ones,
 // and then, from last to first, each that the others still kept are found to cover.
 pub fn Union.trim<S: BoxLike>(self, limit: WorkLimit = default_work_limit) -> Trimming<S.Member> {
+  claim exact.is_true_trimming(result, @sets)
+
   exact.trim(@sets, limit)
 }
 

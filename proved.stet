@@ -223,6 +223,7 @@ pub fn redundant_assignments(union: Union<PartialAssignment>) -> List<Redundancy
 // These two have the claims of the exact answers proved for each built-in kind.
 pub fn settle_boxes(union: Union<Box>, other: Union<Box>, limit: WorkLimit) {
   _ = union.verdicts(limit)
+  _ = union.trim(limit)
   _ = union.compare(other, limit)
 }
 
@@ -232,5 +233,6 @@ pub fn settle_assignments(
   limit: WorkLimit,
 ) {
   _ = union.verdicts(limit)
+  _ = union.trim(limit)
   _ = union.compare(other, limit)
 }
