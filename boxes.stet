@@ -94,11 +94,7 @@ pub Box is Nestable {
 pub Box is BoxLike {
   fn block(self) -> Block {
     var sides = Map<Int, Side>()
-    for axis, side in @sides {
-      invariant every at: Int { sides.get(at) == @sides[..axis].get(at) }
-
-      sides[axis] = side
-    }
+    for axis, side in @sides { sides[axis] = side }
 
     prove every axis, side in @sides { sides.get(axis) == side }
     Block(@sides.size, sides)
