@@ -30,6 +30,10 @@ fn dotted(address: Int) -> Text {
   [24, 16, 8, 0].map(shift => "{(address >> shift) & 255}").join(".")
 }
 
+fn packet_text(packet: [Int]) -> Text {
+  "{dotted(packet[0])}:{packet[2]} to {dotted(packet[1])}:{packet[3]}"
+}
+
 fn main() {
   allowed = Union(rules.map(rule => Box([rule.from, rule.to, any_port, rule.ports])))
   var rng = random.new(2027)  // The same seed gives the same answers.
@@ -49,6 +53,17 @@ fn main() {
   Console.print("\nSome allowed packets:")
   for _ in 0..3 {
     packet = allowed.draw(edit rng) else return
-    Console.print("  {dotted(packet[0])}:{packet[2]} to {dotted(packet[1])}:{packet[3]}")
+    Console.print("  {packet_text(packet)}")
+  }
+
+  Console.print("\nVerdicts:")
+  for index, verdict in allowed.verdicts() {
+    text = match verdict {
+      :needed(packet) => "needed for {packet_text(packet)}"
+      :covered(by) => "covered by {by.map(other => rules[other].name).join(" and ")}"
+      :undecided => "undecided"
+    }
+
+    Console.print("  {rules[index].name.pad_end(18)}{text}")
   }
 }
