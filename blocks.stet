@@ -2,6 +2,7 @@
 import ./boxes { Side }
 import ./overlap { Drawable, Nestable }
 
+// This is internal, so that callers can name it, by overlap's alias, but can't see a Block.
 internal trait BoxLike: Drawable + Nestable {
   // Returns the points that stand for this set's members.
   block(self) -> Block

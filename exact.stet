@@ -2,7 +2,7 @@
 // set the whole work limit.
 import ./blocks { Block, BoxLike, stands_for }
 import ./covers { is_in }
-import ./nesting { find_redundant, nests_consistently }
+import ./nesting { find_redundant, is_reported, nests_consistently }
 import ./search { search }
 
 pub type WorkLimit = Int where it >= 0
@@ -126,9 +126,7 @@ fn not_redundant<S: BoxLike>(sets: [S]) -> List<Int> {
   redundant = find_redundant(sets)
   outermost =
     indexes_below(sets.size).filter(index => not redundant.any(found => found.set == index))
-  prove every index in 0..sets.size {
-    outermost.has(index) == not nesting.is_reported(redundant, index)
-  }
+  prove every index in 0..sets.size { outermost.has(index) == not is_reported(redundant, index) }
 
   prove every found in redundant { outermost.has(found.inside) }
   prove every found in redundant {
@@ -186,6 +184,8 @@ fn all_but(indexes: [Int], left_out: Int) -> List<Int> {
 
   indexes.filter(index => index != left_out)
 }
+
+// These say what makes each answer true, in terms of the caller's own sets and their members.
 
 pub spec fn is_true_verdict<S: BoxLike>(verdict: Verdict<S.Member>, sets: [S], index: Int) -> Bool {
   match verdict {
@@ -260,6 +260,8 @@ spec fn ascends(indexes: [Int]) -> Bool {
   }
 }
 
+// The rest are about blocks, and only serve the proofs.
+
 spec fn all_stand_for<S: BoxLike>(blocks: [Block], sets: [S]) -> Bool {
   blocks.size == sets.size and every index, set in sets { stands_for(blocks[index], set) }
 }
@@ -272,6 +274,7 @@ spec fn is_cover(by: [Int], target: Block, blocks: [Block]) -> Bool {
   }
 }
 
+// Whether the cover would miss a point of the target without this block.
 spec fn is_relied_on(index: Int, by: [Int], target: Block, blocks: [Block]) -> Bool {
   any point: [Int] {
     target.covers(point) and every other in by { other == index or not is_in(point, blocks, other) }

@@ -28,6 +28,7 @@ pub fn search(target: Block, blocks: [Block], others: [Int], edit steps_left: In
   loop {
     invariant trail.holds(blocks, others)
 
+    // Each answer is checked before it's given, so no proof depends on how the region is split.
     match trail.survey(blocks, edit steps_left) {
       :corner_is_free => {
         point = trail.region.map(side => side.low)
@@ -80,8 +81,7 @@ fn Trail.new(target: Block, take candidates: List<Int>) -> Trail {
 
 // Sets aside the blocks that miss the region, and picks one to split it by. The fewer of a block's
 // ends cut the region, the fewer parts are left to search. One cut leaves no choice, so that's
-// always worth making. Otherwise only the blocks that have the corner stand in the way of an
-// answer.
+// always worth making. Otherwise, only a block that has the corner is in the way of a gap.
 fn Trail.survey(edit self, blocks: [Block], edit steps_left: Int) -> Survey {
   claim every index in @candidates { (old @candidates).has(index) }
   claim if result is :inside(index) { (old @candidates).has(index) }
