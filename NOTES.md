@@ -27,4 +27,4 @@ None.
 - A set that's covered only by several others together isn't reported as redundant. Its contribution is estimated as 0, and its verdict is "covered".
 - A verdict is also undecided if the set was found to be covered, but the limit came before the list of sets could be cut down. Trimming and comparing need no such list, so they may settle that set at the same limit.
 - Raising the limit may change which sets trimming deletes, and which member a comparison shows.
-- A negative limit is the caller's mistake, and panics.
+- A negative limit is the caller's mistake. It panics, or is refused at build time if the compiler can see it.

@@ -1,5 +1,5 @@
 # overlap
-You have hundreds of overlapping rules, each of which covers astronomically many cases. How many cases are covered at all? This package estimates that by the Karp-Luby method, draws covered cases uniformly, and says what each rule alone contributes. It never lists a set, and its counts are `big.Nat`s, so 2^10,000 is fine.
+You have hundreds of overlapping rules, each of which covers astronomically many cases. How many cases are covered at all? This package estimates that by the Karp-Luby method, draws covered cases uniformly, and says what each rule alone contributes. For the built-in kinds of set, it also says for certain which rules can go. It never lists a set, and its counts are `big.Nat`s, so 2^10,000 is fine.
 
 Add it to your project with `stet add DIR you/overlap`, where DIR is this folder.
 
@@ -34,7 +34,7 @@ only in box 2: 0 (0 to 2)
 box 2 is inside box 0
 one covered point: [3556134, 326608]
 ```
-demo/main.stet does the same for a firewall's rules.
+demo/main.stet does the same for a firewall's rules, and shows their verdicts.
 
 | Call on a `Union` | What it returns |
 |-|-|
@@ -42,15 +42,89 @@ demo/main.stet does the same for a firewall's rules.
 | `estimate_size(edit rng)` | An `Estimate` of the number of members. By default it's within 1% of the truth. |
 | `estimate_contributions(edit rng)` | For each set, an `Estimate` of the members that no other set has. By default it's within 5% of *that set's size*, so 0 means "few or none". |
 | `redundant_sets()` | Each set that's inside another, and which one. This is exact. The first of several equal sets is kept, so you can delete all that are reported. |
+| `verdicts()` | For each set, `needed(member)` with a member that no other set has, `covered(indexes)` with other sets that together have all of its members, or `undecided`. The indexes ascend, and none could be left out. |
+| `trim()` | The indexes that can be `deleted` together, ascending, and each `kept` set with its reason: `needed(member)`, which no other kept set has, or `undecided`. |
+| `compare(other)` | What's `only_here` and what's `only_there`, each as `member(member)`, `nothing` or `undecided`. Either union may be empty. |
 
 An `Estimate` has a `value`, and a range from `low` to `high`. By default, each has at most a 1% risk that the truth is outside its range. To choose the error and the risk, pass `Accuracy { error: 0.001, risk: 1e-9 }` after the generator. A field that you leave out keeps its default. Halving the error can take four times as long, but a lower risk costs little. Printing rounds a long count to four digits and widens the range to suit, so read the fields if you need more.
+
+## Cleaning up rules
+An estimate can't tell "adds nothing" from "adds little". `verdicts`, `trim` and `compare` can, for unions of boxes or of partial assignments. They use no randomness, so the same question always gets the same answer.
+
+```stet
+import you/overlap { Difference, Union }
+import you/overlap/boxes { Box }
+
+fn describe(difference: Difference<List<Int>>) -> Text {
+  match difference {
+    :member(member) => "at least {member}"
+    :nothing => "nothing"
+    :undecided => "undecided"
+  }
+}
+
+fn main() {
+  // Each rule allows some addresses and some ports.
+  rules = Union([
+    Box([(0, 99), (0, 1023)]),
+    Box([(100, 199), (0, 1023)]),
+    Box([(50, 149), (0, 1023)]),
+    Box([(0, 49), (0, 1023)]),
+    Box([(0, 199), (1000, 1024)]),
+  ])
+
+  for index, verdict in rules.verdicts() {
+    match verdict {
+      :needed(member) => Console.print("rule {index} alone has {member}")
+      :covered(by) => Console.print("rule {index} is covered by {by}")
+      :undecided => Console.print("rule {index} is undecided")
+    }
+  }
+
+  // Rules 0 and 2 rely on each other, so don't delete every covered rule. Let `trim` choose.
+  trimming = rules.trim()
+  Console.print("delete {trimming.deleted}")
+  for kept in trimming.kept {
+    match kept.reason {
+      :needed(member) => Console.print("keep {kept.set} for {member}")
+      :undecided => Console.print("keep {kept.set} to be safe")
+    }
+  }
+
+  // Rewrite the last rule by hand, with a slip, and see what changed.
+  var tidy = trimming.kept.map(kept => rules.sets[kept.set])
+  tidy[2] = Box([(0, 198), (1024, 1024)])
+  change = rules.compare(Union(tidy))
+  Console.print("lost {describe(change.only_here)}, and gained {describe(change.only_there)}")
+}
+```
+```text
+rule 0 is covered by [2, 3]
+rule 1 alone has [150, 0]
+rule 2 is covered by [0, 1]
+rule 3 is covered by [0]
+rule 4 alone has [100, 1024]
+delete [2, 3]
+keep 0 for [0, 0]
+keep 1 for [100, 0]
+keep 4 for [100, 1024]
+lost at least [199, 1024], and gained nothing
+```
+Trimming first deletes the sets that `redundant_sets` reports. Then it goes through the rest from last to first, and deletes each that the others still kept cover. So list first the rules that you'd rather keep.
+
+### The work limit
+Some unions are too hard to settle, so each of the three calls takes a limit as its last argument, as in `rules.verdicts(1_000_000)` or `rules.compare(other, 0)`. A set that reaches it is undecided, and trimming keeps that set.
+- The limit is in steps, and never in time. A step compares one side of a box, or one fixed variable, with the part of a set that's being searched. The search gives up when it has to split that part again and has no steps left.
+- Each set gets the whole limit, so one hard set doesn't hide what another shows, and a call can take as many times the limit as there are sets. The default is `default_work_limit`, 100 million steps, which take about 0.3 s.
+- Zero is allowed. At any limit, a set that's inside a single other set is covered by one set alone, and a set that's inside a single set of the other union doesn't leave a comparison undecided.
+- Raising the limit never makes a decided verdict or comparison undecided. `Int.max_value()` is as good as no limit.
 
 ## Kinds of set
 - **`Box([(0, 9), (-5, 5)])`**, from overlap/boxes, has points with whole coordinates. A member is a `List<Int>`.
 - **`PartialAssignment(100, [(0, true), (7, false)])`**, from overlap/assignments, has every assignment of 100 true-or-false variables in which variable 0 is true and variable 7 is false. A member is a `List<Bool>`. A union of these counts the solutions of a formula in disjunctive normal form.
-- **Your own** only has to report its size, draw a member uniformly and test membership. For `redundant_sets`, make it `Nestable` too.
+- **Your own** only has to report its size, draw a member uniformly and test membership. For `redundant_sets`, make it `Nestable` too. It doesn't get `verdicts`, `trim` or `compare`. To call those from code that works on either built-in kind, ask for `S: BoxLike`.
 
-A union holds one type of set, so use a variant to mix kinds. Members of different lengths are different cases, so sets with different numbers of axes or variables never overlap.
+A union holds one type of set, so use a variant to mix kinds. Members of different lengths are different cases, so sets with different numbers of axes or variables never overlap, in any of the answers.
 
 ```stet
 import big { Nat }
@@ -80,6 +154,8 @@ fn main() {
 ## Speed
 bench/main.stet times 500 sets of 1,000 variables or 30 axes, at the default accuracy, on one core. A draw takes 1 to 70 µs, and finding redundant sets about 1 ms. The size usually takes under half a second, but 7 to 12 s when nearly every case is covered many times over. All 500 contributions take up to 5 s. Each trial draws a whole member, so longer ones cost more: with 10,000 variables, a heavily covered size takes about 45 s.
 
+test/exact_full_size.stet times the exact answers at the default limit. All the verdicts on 500 firewall rules of four axes take 2 to 300 ms, and on 500 assignments that fix 3 of 1,000 variables, about 0.1 s. Trimming takes about as long, or less. Sets that all overlap cost more as they grow in number: 3,000 assignments that fix 3 of 10,000 variables take about 20 s.
+
 ## What's proved
 These are proved for unions of the two built-in kinds, for every call that returns. Proofs don't cover chances, or that a call finishes.
 - A built-in set has exactly the members that it was asked for, and draws only those. A box's size is the product of its sides, and a partial assignment's is 2 to the number of its free variables.
@@ -91,6 +167,9 @@ These are proved for unions of the two built-in kinds, for every call that retur
 - An estimate counts every trial that it made, and its range is worked out from the risk that you passed and the number of the round that it stopped in. The formula for that is only tested.
 - The size counts the largest set in full. Its trials draw from the winner of a lottery among the other sets, and are scaled up to their total size. A contribution's trials draw from its own set, and are scaled up to that set's size.
 - The default risk is 1%. The default error is 1% for the size, and 5% for contributions, whatever risk you ask for.
+- At any limit, a verdict or a comparison is true or undecided. A member that's shown is where it's said to be, and "covered" or "nothing" overlooks no case. A "covered" verdict names other sets in ascending order, and none of them could be left out.
+- Trimming lists each set once, as deleted or as kept, in ascending order. Deleting all that it lists as deleted loses no member. Each kept set is undecided, or has a member that no other kept set has.
+- For those two, the last step of each search is checked on every call: that the member it found is in the right sets, or that the cover it built reaches all of its set. A bug in the search would panic there, and couldn't give a wrong answer.
 
 ## What's only tested
 - That draws are uniform, which takes that method, and also fair tickets and a fair draw from each set. Tests count the bits of long tickets and members, and the draws from small unions and from 300 huge sets, with light and with heavy overlap.
@@ -98,6 +177,9 @@ These are proved for unions of the two built-in kinds, for every call that retur
 - That the trials add up to an estimate of the right number, and that a contribution counts the members that no other set has. Tests compare estimates with unions that are listed in full, and with 300 huge sets whose answers are known.
 - That a printed range holds the real one. The proofs are about an estimate's fields, and not its text.
 - That on average a draw takes no more membership tests than there are sets, however they overlap, apart from checking what was drawn.
+- That an exact answer is ever decided, and that the search's own check never panics. Tests compare verdicts, trimmings and comparisons with small unions that are listed in full, and time 500 sets at the default limit.
+- The rules of the work limit: that a set inside a single other is settled at any limit, that raising the limit undoes no decision, and that an undecided set hides no difference.
+- The order in which trimming deletes. Tests compare it with a slow version that lists every case.
 - Unions of your own kind of set, which run the same code as the built-in kinds.
 
 Nothing checks that a set of your own reports its true size, or draws uniformly. If it doesn't, the answers will be wrong.
