@@ -1,7 +1,7 @@
 # Notes
 
 ## Open questions about the spec
-None.
+- Which goes, when sets that I name to retire rely on each other? The ticket deletes each named set that others cover, but deleting both of two equal sets would lose cases, and rule 8 outranks that. For now, named sets are tried from last to first in the union's list, as trimming tries the rest, and each has to be covered by sets that are still there. So given 0 to 19, 0 to 9 and 10 to 19, naming sets 0 and 1 retires set 1 and keeps set 0.
 
 ## Rules that must always hold
 1. Every draw belongs to at least one of my sets.
@@ -17,6 +17,9 @@ None.
 11. At any limit, a set that's inside a single other set is covered by one set alone, and one that's inside a single set of the other union never leaves a comparison undecided.
 12. Raising the limit never makes a decided verdict or comparison undecided, and one undecided set never hides a difference that another set shows.
 13. The same question always gets the same verdicts, trimming or comparison.
+14. A set that I name to retire is deleted if the sets still there cover it, even from inside it, unless the limit comes first. The sets that are left are trimmed as though the retired ones had never been listed.
+15. If I name no set, trimming answers exactly as it does without names.
+16. The order in which I name sets, and naming one twice, never change the answer.
 
 ## Other rules
 - A box with no sides has one point, the empty list.
@@ -27,4 +30,5 @@ None.
 - A set that's covered only by several others together isn't reported as redundant. Its contribution is estimated as 0, and its verdict is "covered".
 - A verdict is also undecided if the set was found to be covered, but the limit came before the list of sets could be cut down. Trimming and comparing need no such list, so they may settle that set at the same limit.
 - Raising the limit may change which sets trimming deletes, and which member a comparison shows.
-- A negative limit is the caller's mistake. It panics, or is refused at build time if the compiler can see it.
+- A named set that reaches the limit isn't retired. It's then trimmed with the rest, and gets the whole limit again. So the sets inside it are deleted, and it may be kept as needed and not as undecided.
+- A negative limit is the caller's mistake, and so is naming an index that no set has. It panics, or is refused at build time if the compiler can see it.
