@@ -2,7 +2,7 @@
 // set the whole work limit.
 import ./blocks { Block, BoxLike, stands_for }
 import ./covers { is_in }
-import ./nesting { find_redundant, is_reported, nests_consistently }
+import ./nesting { supersedes }
 import ./search { search }
 
 pub type WorkLimit = Int where it >= 0
@@ -86,7 +86,7 @@ pub fn trim<S: BoxLike>(sets: [S], limit: WorkLimit) -> Trimming<S.Member> {
   claim is_true_trimming(result, sets)
 
   blocks = blocks_of(sets)
-  var remaining = not_redundant(sets)
+  var remaining = not_redundant(indexes_below(sets.size), sets)
   var kept = List<Kept<S.Member>>()
   for set in reverse 0..sets.size {
     invariant loses_nothing(remaining, sets)
@@ -119,23 +119,17 @@ pub fn trim<S: BoxLike>(sets: [S], limit: WorkLimit) -> Trimming<S.Member> {
   Trimming { deleted: indexes_below(sets.size).filter(index => not remaining.has(index)), kept }
 }
 
-fn not_redundant<S: BoxLike>(sets: [S]) -> List<Int> {
-  claim loses_nothing(result, sets) and every index in result { 0 <= index < sets.size }
+// Leaves out the sets that would be reported as redundant if only those at `indexes` were listed.
+fn not_redundant<S: BoxLike>(indexes: [Int], sets: [S]) -> List<Int> {
+  proved require loses_nothing(indexes, sets) and every index in indexes { 0 <= index < sets.size }
+  claim loses_nothing(result, sets) and every index in result { indexes.has(index) }
 
-  prove nests_consistently(sets)
-  redundant = find_redundant(sets)
-  outermost =
-    indexes_below(sets.size).filter(index => not redundant.any(found => found.set == index))
-  prove every index in 0..sets.size { outermost.has(index) == not is_reported(redundant, index) }
-
-  prove every found in redundant { outermost.has(found.inside) }
-  prove every found in redundant {
-    every member: S.Member {
-      if is_in_set(member, sets, found.set) { is_in_set(member, sets, found.inside) }
-    }
+  var remaining = copy indexes
+  for set in indexes {
+    if remaining.any(other => supersedes(sets, other, set)) { remaining = all_but(remaining, set) }
   }
 
-  outermost
+  remaining
 }
 
 // Looks for a member of `sets` that's in none of `others`.

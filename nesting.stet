@@ -44,7 +44,7 @@ fn outermost_around<S: Nestable>(sets: [S], index: Int) -> Int {
 }
 
 // Whether one set contains another, and is either larger or listed earlier.
-fn supersedes<S: Nestable>(sets: [S], outer: Int, inner: Int) -> Bool {
+pub fn supersedes<S: Nestable>(sets: [S], outer: Int, inner: Int) -> Bool {
   sets[inner].is_inside(sets[outer]) and (outer < inner or not sets[outer].is_inside(sets[inner]))
 }
 
