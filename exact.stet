@@ -82,11 +82,12 @@ fn pared(target: Block, blocks: [Block], named: [Int], edit steps_left: Int) -> 
   kept
 }
 
-pub fn trim<S: BoxLike>(sets: [S], limit: WorkLimit) -> Trimming<S.Member> {
+pub fn trim<S: BoxLike>(sets: [S], limit: WorkLimit, retire: [Int]) -> Trimming<S.Member> {
   claim is_true_trimming(result, sets)
 
   blocks = blocks_of(sets)
-  var remaining = not_redundant(indexes_below(sets.size), sets)
+  named = indexes_below(sets.size).filter(index => retire.has(index))
+  var remaining = not_redundant(not_retired(named, sets, blocks, limit), sets)
   var kept = List<Kept<S.Member>>()
   for set in reverse 0..sets.size {
     invariant loses_nothing(remaining, sets)
@@ -117,6 +118,27 @@ pub fn trim<S: BoxLike>(sets: [S], limit: WorkLimit) -> Trimming<S.Member> {
 
   kept.reverse()
   Trimming { deleted: indexes_below(sets.size).filter(index => not remaining.has(index)), kept }
+}
+
+// Lists the sets that are left after deleting, from last to first, each named one that the others
+// still there are found to cover.
+fn not_retired<S: BoxLike>(
+  named: [Int],
+  sets: [S],
+  blocks: [Block],
+  limit: WorkLimit,
+) -> List<Int> {
+  proved require all_stand_for(blocks, sets)
+  claim loses_nothing(result, sets) and every index in result { 0 <= index < sets.size }
+
+  var remaining = indexes_below(sets.size)
+  for set in reverse named {
+    rest = all_but(remaining, set)
+    var steps_left: Int = limit
+    if search(blocks[set], blocks, rest, edit steps_left) is :covered(_) { remaining = rest }
+  }
+
+  remaining
 }
 
 // Leaves out the sets that would be reported as redundant if only those at `indexes` were listed.

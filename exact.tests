@@ -1,4 +1,6 @@
 import random { Rng }
+import sim
+import tasks
 import ./assignments { PartialAssignment }
 import ./boxes { Box }
 import ./helpers { Few, assignment_of, box_of, pigeonholes }
@@ -275,6 +277,94 @@ test "trimming deletes the redundant tiles first, so the set that they covered i
   expect trimming.kept.last() is some(Kept { set: 400, reason: :needed(point) })
     and union.sets[400].has(point)
     and trimming.kept.count(each => union.sets[each.set].has(point)) == 1
+}
+
+fn broad_and_halves() -> Union<Box> { intervals([(0, 19), (0, 9), (10, 19)]) }
+
+// Whether just these sets are kept, each with a member that none of the others has.
+fn keeps_as_needed<S: BoxLike>(union: Union<S>, trimming: Trimming<S.Member>, kept: [Int]) -> Bool {
+  trimming.kept.map(each => each.set) == kept and trimming.kept.all(each => {
+    each.reason is :needed(member)
+      and kept.filter(index => union.sets[index].has(member)) == [each.set]
+  })
+}
+
+test "a broad set is retired in favor of the sets inside it, but only if it's named" {
+  union = broad_and_halves()
+  trimming = union.trim(retire: [0])
+  expect trimming.deleted == [0] and keeps_as_needed(union, trimming, [1, 2])
+  expect union.trim().deleted == [1, 2]
+}
+
+test "a named set that's needed stays, and the sets inside it go" {
+  union = intervals([(0, 19), (0, 9), (11, 19)])
+  trimming = union.trim(retire: [0])
+  expect trimming.deleted == [1, 2] and keeps_as_needed(union, trimming, [0])
+}
+
+test "the first of two equal sets can be retired, even with no steps" {
+  union = intervals([(0, 9), (0, 9)])
+  trimming = union.trim(each(0, default_work_limit), retire: [0])
+  expect trimming.deleted == [0] and keeps_as_needed(union, trimming, [1])
+}
+
+test "sets can be named in any order, and more than once" {
+  union = intervals([(0, 19), (0, 9), (10, 19), (100, 119), (100, 109), (110, 119), (2, 5)])
+  trimming = union.trim(retire: [3, 0, 3])
+  expect trimming == union.trim(retire: [0, 3])
+  expect trimming.deleted == [0, 3, 6] and keeps_as_needed(union, trimming, [1, 2, 4, 5])
+}
+
+test "an assignment can be retired, and then the rest are trimmed without it" {
+  union = Union([
+    PartialAssignment(1000, [(0, true)]),
+    PartialAssignment(1000, [(0, true), (1, true)]),
+    PartialAssignment(1000, [(0, true), (1, false)]),
+    PartialAssignment(1000, [(1, false)]),
+  ])
+
+  trimming = union.trim(retire: [0])
+  expect trimming.deleted == [0, 2] and keeps_as_needed(union, trimming, [1, 3])
+  expect union.trim().deleted == [1, 2]
+}
+
+test "a set can be retired in favor of 400 tiles" {
+  union = tiled_square()
+  trimming = union.trim(retire: [400])
+  expect trimming.deleted == [400]
+  expect keeps_as_needed(union, trimming, List.filled_by(400, tile => tile))
+}
+
+test "naming a set that doesn't exist is a mistake, even among sets that do" {
+  sim.allow_panics(1)
+  retire = each([3].list(), [-1].list(), [0, Int.max_value(), 1].list())
+  expect tasks.isolated(() => broad_and_halves().trim(retire: retire)) fails tasks.StopReport { .. }
+}
+
+test "an empty union has no set to name" {
+  sim.allow_panics(1)
+  expect tasks.isolated(() => intervals([]).trim(retire: [0])) fails tasks.StopReport { .. }
+}
+
+test "of named sets that rely on each other, the later one is retired" {
+  retire = each([0, 1], [1, 0])
+  expect intervals([(0, 9), (0, 9)]).trim(retire: retire).deleted == [1]
+  expect broad_and_halves().trim(retire: retire).deleted == [1, 2]
+  expect intervals([(0, 9), (0, 19), (10, 19)]).trim(retire: retire).deleted == [1]
+}
+
+test "a named set that reaches the limit is trimmed with the rest" {
+  union = broad_and_halves()
+  trimming = union.trim(0, retire: [0])
+  expect trimming.deleted == [1, 2] and keeps_as_needed(union, trimming, [0])
+}
+
+test "a named set that reaches the limit doesn't use up another's steps" {
+  halves = [PartialAssignment(1, [(0, false)]), PartialAssignment(1, [(0, true)])]
+  union =
+    Union([PartialAssignment(1, [])].list() + halves + [PartialAssignment(30, [])] + pigeonholes(5))
+  expect union.trim(1000, retire: [0, 3]).deleted.filter(index => index <= 3) == [0]
+  expect union.trim(retire: [0, 3]).deleted == [0, 3]
 }
 
 fn expect_right_comparisons<S: BoxLike of Equal>(

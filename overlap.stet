@@ -200,10 +200,19 @@ pub fn Union.verdicts<S: BoxLike>(
 
 // Says which sets can be deleted together without losing a member. It deletes the redundant ones,
 // and then, from last to first, each that the others still kept are found to cover.
-pub fn Union.trim<S: BoxLike>(self, limit: WorkLimit = default_work_limit) -> Trimming<S.Member> {
+//
+// Before that, it tries the sets whose indexes are in `retire`, also from last to first, and
+// deletes each that the others cover, even from inside it. The indexes may repeat, and come in any
+// order.
+pub fn Union.trim<S: BoxLike>(
+  self,
+  limit: WorkLimit = default_work_limit,
+  retire: [Int] = [],
+) -> Trimming<S.Member> {
+  require retire.all(index => 0 <= index < @sets.size)
   claim exact.is_true_trimming(result, @sets)
 
-  exact.trim(@sets, limit)
+  exact.trim(@sets, limit, retire)
 }
 
 // Looks for a member that only this union has, and for one that only the other has.
