@@ -279,6 +279,77 @@ test "trimming deletes the redundant tiles first, so the set that they covered i
     and trimming.kept.count(each => union.sets[each.set].has(point)) == 1
 }
 
+// Trims a union of just the sets at `left`, and words its answer in the whole list's indexes.
+fn trimmed_alone<S: BoxLike + Copy of Copy>(
+  sets: [S],
+  left: [Int],
+  limit: WorkLimit,
+) -> Trimming<S.Member> {
+  kept = Union(left.map(index => sets[index]))
+    .trim(limit).kept
+    .map(each => Kept { set: left[each.set], reason: each.reason })
+  indexes = List.filled_by(sets.size, index => index)
+  Trimming { deleted: indexes.filter(index => not kept.any(each => each.set == index)), kept }
+}
+
+// A named set has to go at just the limits where comparing it with the rest finds nothing.
+fn expect_right_retirements<S: BoxLike + Copy of Equal + Copy>(
+  union: Union<S>,
+  cases: [S.Member],
+  edit rng: Rng,
+) {
+  sets = union.sets
+  indexes = List.filled_by(sets.size, index => index)
+  named = indexes.filter(_ => rng.chance(0.4))
+  var jumbled = named + named.filter(_ => rng.chance(0.5))
+  rng.shuffle(edit jumbled)
+
+  for limit in rising_limits {
+    var left = copy indexes
+    for set in named.reversed() {
+      others = left.filter(index => index != set)
+      lost = Union([sets[set]]).compare(Union(others.map(index => sets[index])), limit).only_here
+      if limit == default_work_limit {
+        expect (lost is :nothing) == is_covered(sets, set, others, cases)
+      }
+
+      if lost is :nothing { left = others }
+    }
+
+    trimming = union.trim(limit, named)
+    expect trimming == trimmed_alone(sets, left, limit)
+    expect trimming == union.trim(limit, jumbled)
+
+    // No case is lost, and no named set stays where the unnamed ones plainly do its job.
+    kept = trimming.kept.map(each => each.set)
+    unnamed = indexes.filter(index => not named.has(index))
+    expect trimming.deleted.all(index => is_covered(sets, index, kept, cases))
+    for set in named.filter(index => kept.has(index)) {
+      expect not unnamed.any(other => sets[set].is_inside(sets[other]))
+      expect limit < default_work_limit or not is_covered(sets, set, unnamed, cases)
+    }
+  }
+}
+
+test "retiring boxes agrees with their listed points" (small: List<SmallBox>, seed: Int) {
+  var rng = random.new(seed)
+  expect_right_retirements(boxes_of(small), every_point(), edit rng)
+}
+
+test "retiring assignments agrees with their listed members" (
+  small: List<SmallAssignment>,
+  seed: Int,
+) {
+  var rng = random.new(seed)
+  expect_right_retirements(assignments_of(small), every_assignment(), edit rng)
+}
+
+test "retiring tangled sets agrees with their listed members" (seed: Int) {
+  var rng = random.new(seed)
+  expect_right_retirements(tangled_boxes(edit rng), tangled_points(), edit rng)
+  expect_right_retirements(tangled_assignments(edit rng), rows_of(6), edit rng)
+}
+
 fn broad_and_halves() -> Union<Box> { intervals([(0, 19), (0, 9), (10, 19)]) }
 
 // Whether just these sets are kept, each with a member that none of the others has.
