@@ -37,9 +37,15 @@ fn check_clean_up<S: BoxLike + Copy>(title: Str, union: Union<S>, edit rng: Rng)
     }
   }
 
-  trimming = in_time("{title}, trimming", () => union.trim())
+  check_trimming("{title}, trimming", union, [])
+  check_trimming("{title}, retiring all", union, List.filled_by(sets.size, index => index))
+}
+
+fn check_trimming<S: BoxLike + Copy>(title: Str, union: Union<S>, retire: [Int]) {
+  sets = union.sets
+  trimming = in_time(title, () => union.trim(retire: retire))
   kept = Union(trimming.kept.map(each => sets[each.set]))
-  check("{title}: trimming loses nothing", union.compare(kept).only_here is :nothing)
+  check("{title}: nothing is lost", union.compare(kept).only_here is :nothing)
   for each in trimming.kept {
     check(
       "{title}: kept set {each.set} is needed",
@@ -113,6 +119,13 @@ fn check_too_hard() {
   check("the pigeonholes lack no member", comparison.only_there is not :member(_))
 }
 
+// The last set is covered by the others together, but no search can show it in time.
+fn check_too_hard_to_retire() {
+  union = Union(pigeonholes().sets + [PartialAssignment(156, [])])
+  trimming = in_time("pigeonholes, retiring their union", () => union.trim(retire: [949]))
+  check("a set that's too hard to retire is trimmed as usual", trimming == union.trim())
+}
+
 // Each point takes a split of its own, one inside another.
 fn check_deep_search() {
   points = Union(List.filled_by(50_000, at => Box([(at, at)])))
@@ -133,5 +146,6 @@ fn main() {
   )
   check_clean_up("pigeonholes", pigeonholes(), edit rng)
   check_too_hard()
+  check_too_hard_to_retire()
   check_deep_search()
 }
