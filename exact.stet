@@ -85,13 +85,77 @@ fn pared(target: Block, blocks: [Block], named: [Int], edit steps_left: Int) -> 
 pub fn trim<S: BoxLike>(sets: [S], limit: WorkLimit, retire: [Int]) -> Trimming<S.Member> {
   claim is_true_trimming(result, sets)
 
+  // Unless a search reaches the limit, no named set stays where the unnamed ones would do.
+  claim if search never returned :undecided {
+    every each in result.kept { not is_replaced(each.set, retire, sets) }
+  }
+
   blocks = blocks_of(sets)
   named = indexes_below(sets.size).filter(index => retire.has(index))
-  var remaining = not_redundant(not_retired(named, sets, blocks, limit), sets)
+  prove every index in 0..sets.size {
+    if is_replaced(index, retire, sets) { is_replaced(index, named, sets) }
+  }
+
+  trim_among(not_retired(named, sets, blocks, limit), sets, blocks, limit)
+}
+
+// Lists the sets that are left after deleting, from last to first, each named one that the others
+// still there are found to cover.
+fn not_retired<S: BoxLike>(
+  named: [Int],
+  sets: [S],
+  blocks: [Block],
+  limit: WorkLimit,
+) -> List<Int> {
+  proved require all_stand_for(blocks, sets) and every index in named { 0 <= index < sets.size }
+  claim loses_nothing(result, sets) and every index in result { 0 <= index < sets.size }
+  claim every index in 0..sets.size { named.has(index) or result.has(index) }
+  claim if search never returned :undecided {
+    every index in result { not is_replaced(index, named, sets) }
+  }
+
+  var remaining = indexes_below(sets.size)
+  for at, set in reverse named {
+    invariant loses_nothing(remaining, sets) and every index in remaining { 0 <= index < sets.size }
+    invariant every index in 0..sets.size { named.has(index) or remaining.has(index) }
+    invariant if search never returned :undecided {
+      every done in named[at..] { not (remaining.has(done) and is_replaced(done, named, sets)) }
+    }
+
+    rest = all_but(remaining, set)
+    var steps_left: Int = limit
+    match search(blocks[set], blocks, rest, edit steps_left) {
+      :gap(point) => {
+        spec member = S.member_for(point)
+        prove is_in_set(member, sets, set)
+        prove every other in rest { not is_in_set(member, sets, other) }
+        prove not is_replaced(set, named, sets)
+      }
+      :covered(_) => remaining = rest
+      :undecided => {}
+    }
+  }
+
+  remaining
+}
+
+// Trims as though only the sets at `indexes` were listed, and counts the rest as deleted.
+fn trim_among<S: BoxLike>(
+  indexes: [Int],
+  sets: [S],
+  blocks: [Block],
+  limit: WorkLimit,
+) -> Trimming<S.Member> {
+  proved require all_stand_for(blocks, sets)
+  proved require loses_nothing(indexes, sets) and every index in indexes { 0 <= index < sets.size }
+  claim is_true_trimming(result, sets)
+  claim every each in result.kept { indexes.has(each.set) }
+
+  var remaining = not_redundant(indexes, sets)
   var kept = List<Kept<S.Member>>()
   for set in reverse 0..sets.size {
     invariant loses_nothing(remaining, sets)
-    invariant every index in remaining { 0 <= index < sets.size }
+    invariant every index in remaining { 0 <= index < sets.size and indexes.has(index) }
     invariant every each in kept {
       each.set >= set and remaining.has(each.set) and has_true_reason(each, remaining, sets)
     }
@@ -118,27 +182,6 @@ pub fn trim<S: BoxLike>(sets: [S], limit: WorkLimit, retire: [Int]) -> Trimming<
 
   kept.reverse()
   Trimming { deleted: indexes_below(sets.size).filter(index => not remaining.has(index)), kept }
-}
-
-// Lists the sets that are left after deleting, from last to first, each named one that the others
-// still there are found to cover.
-fn not_retired<S: BoxLike>(
-  named: [Int],
-  sets: [S],
-  blocks: [Block],
-  limit: WorkLimit,
-) -> List<Int> {
-  proved require all_stand_for(blocks, sets)
-  claim loses_nothing(result, sets) and every index in result { 0 <= index < sets.size }
-
-  var remaining = indexes_below(sets.size)
-  for set in reverse named {
-    rest = all_but(remaining, set)
-    var steps_left: Int = limit
-    if search(blocks[set], blocks, rest, edit steps_left) is :covered(_) { remaining = rest }
-  }
-
-  remaining
 }
 
 // Leaves out the sets that would be reported as redundant if only those at `indexes` were listed.
@@ -246,6 +289,15 @@ spec fn has_true_reason<S: BoxLike>(each: Kept<S.Member>, kept: [Int], sets: [S]
   :needed(member) = each.reason else return true
   is_in_set(member, sets, each.set)
     and every other in kept { other == each.set or not is_in_set(member, sets, other) }
+}
+
+// Whether this set is named, and the sets that aren't named have all of its members.
+spec fn is_replaced<S: BoxLike>(index: Int, named: [Int], sets: [S]) -> Bool {
+  named.has(index) and every member: S.Member {
+    if is_in_set(member, sets, index) {
+      any other in 0..sets.size { not named.has(other) and is_in_set(member, sets, other) }
+    }
+  }
 }
 
 pub spec fn is_true_difference<S: BoxLike>(

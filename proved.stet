@@ -221,9 +221,9 @@ pub fn redundant_assignments(union: Union<PartialAssignment>) -> List<Redundancy
 }
 
 // These two have the claims of the exact answers proved for each built-in kind.
-pub fn settle_boxes(union: Union<Box>, other: Union<Box>, limit: WorkLimit) {
+pub fn settle_boxes(union: Union<Box>, other: Union<Box>, limit: WorkLimit, retire: [Int]) {
   _ = union.verdicts(limit)
-  _ = union.trim(limit)
+  _ = union.trim(limit, retire)
   _ = union.compare(other, limit)
 }
 
@@ -231,8 +231,9 @@ pub fn settle_assignments(
   union: Union<PartialAssignment>,
   other: Union<PartialAssignment>,
   limit: WorkLimit,
+  retire: [Int],
 ) {
   _ = union.verdicts(limit)
-  _ = union.trim(limit)
+  _ = union.trim(limit, retire)
   _ = union.compare(other, limit)
 }
