@@ -91,7 +91,7 @@ pub fn trim<S: BoxLike>(sets: [S], limit: WorkLimit, retire: [Int]) -> Trimming<
   }
 
   blocks = blocks_of(sets)
-  named = indexes_below(sets.size).filter(index => retire.has(index))
+  named = in_order(retire, sets.size)
   prove every index in 0..sets.size {
     if is_replaced(index, retire, sets) { is_replaced(index, named, sets) }
   }
@@ -232,6 +232,13 @@ fn indexes_below(count: Size) -> List<Int> {
   claim ascends(result) and every index: Int { result.has(index) == (0 <= index < count) }
 
   List.filled_by(count, index => index)
+}
+
+// Lists the indexes from 0 to `count - 1` that are among these, once each and ascending.
+fn in_order(indexes: [Int], count: Size) -> List<Int> {
+  claim result == range_list(0, count).filter(index => indexes.has(index))
+
+  indexes_below(count).filter(index => indexes.has(index))
 }
 
 fn all_but(indexes: [Int], left_out: Int) -> List<Int> {

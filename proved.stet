@@ -237,3 +237,29 @@ pub fn settle_assignments(
   _ = union.trim(limit, retire)
   _ = union.compare(other, limit)
 }
+
+// Only which sets are named matters, and not their order or how often each is named.
+pub proof fn box_names_are_a_set(union: Union<Box>, limit: WorkLimit, a: [Int], b: [Int]) {
+  require every index in a { 0 <= index < union.sets.size and b.has(index) }
+  require every index in b { a.has(index) }
+  claim if union.trim(limit, a) returns first {
+    if union.trim(limit, b) returns second { first == second }
+  }
+
+  filter_same(range_list(0, union.sets.size), index => a.has(index), index => b.has(index))
+}
+
+pub proof fn assignment_names_are_a_set(
+  union: Union<PartialAssignment>,
+  limit: WorkLimit,
+  a: [Int],
+  b: [Int],
+) {
+  require every index in a { 0 <= index < union.sets.size and b.has(index) }
+  require every index in b { a.has(index) }
+  claim if union.trim(limit, a) returns first {
+    if union.trim(limit, b) returns second { first == second }
+  }
+
+  filter_same(range_list(0, union.sets.size), index => a.has(index), index => b.has(index))
+}
