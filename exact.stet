@@ -2,7 +2,7 @@
 // set the whole work limit.
 import ./blocks { Block, BoxLike, stands_for }
 import ./covers { is_in }
-import ./nesting { supersedes }
+import ./nesting { nests_consistently, supersedes }
 import ./search { search }
 
 pub type WorkLimit = Int where it >= 0
@@ -188,9 +188,22 @@ fn trim_among<S: BoxLike>(
 fn not_redundant<S: BoxLike>(indexes: [Int], sets: [S]) -> List<Int> {
   proved require loses_nothing(indexes, sets) and every index in indexes { 0 <= index < sets.size }
   claim loses_nothing(result, sets) and every index in result { indexes.has(index) }
+  claim every index in indexes {
+    result.has(index) == is_outermost_among(indexes, sets, index)
+  }
 
+  prove nests_consistently(sets)
   var remaining = copy indexes
-  for set in indexes {
+  for at, set in indexes {
+    invariant loses_nothing(remaining, sets) and every index in remaining { indexes.has(index) }
+    invariant every index in indexes {
+      remaining.has(index) or any other in remaining { supersedes(sets, other, index) }
+    }
+
+    invariant every done in indexes[..at] {
+      if remaining.has(done) { is_outermost_among(indexes, sets, done) }
+    }
+
     if remaining.any(other => supersedes(sets, other, set)) { remaining = all_but(remaining, set) }
   }
 
@@ -296,6 +309,15 @@ spec fn has_true_reason<S: BoxLike>(each: Kept<S.Member>, kept: [Int], sets: [S]
   :needed(member) = each.reason else return true
   is_in_set(member, sets, each.set)
     and every other in kept { other == each.set or not is_in_set(member, sets, other) }
+}
+
+// Of the sets at `indexes`, any that contains this one is an equal one, and isn't listed earlier.
+spec fn is_outermost_among<S: BoxLike>(indexes: [Int], sets: [S], index: Int) -> Bool {
+  0 <= index < sets.size and every at, other in sets {
+    if indexes.has(at) and sets[index].is_inside(other) {
+      other.is_inside(sets[index]) and index <= at
+    }
+  }
 }
 
 // Whether this set is named, and the sets that aren't named have all of its members.
