@@ -202,8 +202,10 @@ pub fn Union.verdicts<S: BoxLike>(
 // and then, from last to first, each that the others still kept are found to cover.
 //
 // Before that, it tries the sets whose indexes are in `retire`, also from last to first, and
-// deletes each that the others cover, even from inside it. The indexes may repeat, and come in any
-// order.
+// deletes each that the others cover, even from inside it. One that stays is trimmed with the rest,
+// and gets the whole limit again. The indexes may repeat and come in any order, but each has to be
+// a set's.
+// allow(slow-guard): trimming goes through the same indexes anyway
 pub fn Union.trim<S: BoxLike>(
   self,
   limit: WorkLimit = default_work_limit,
