@@ -44,6 +44,7 @@ demo/main.stet does the same for a firewall's rules, and shows their verdicts.
 | `redundant_sets()` | Each set that's inside another, and which one. This is exact. The first of several equal sets is kept, so you can delete all that are reported. |
 | `verdicts()` | For each set, `needed(member)` with a member that no other set has, `covered(indexes)` with other sets that together have all of its members, or `undecided`. The indexes ascend, and none could be left out. |
 | `trim()` | The indexes that can be `deleted` together, ascending, and each `kept` set with its reason: `needed(member)`, which no other kept set has, or `undecided`. |
+| `trim(retire: indexes)` | The same, but it first deletes each of those sets that others cover, even if they're all inside it. |
 | `compare(other)` | What's `only_here` and what's `only_there`, each as `member(member)`, `nothing` or `undecided`. Either union may be empty. |
 
 An `Estimate` has a `value`, and a range from `low` to `high`. By default, each has at most a 1% risk that the truth is outside its range. To choose the error and the risk, pass `Accuracy { error: 0.001, risk: 1e-9 }` after the generator. A field that you leave out keeps its default. Halving the error can take four times as long, but a lower risk costs little. Printing rounds a long count to four digits and widens the range to suit, so read the fields if you need more.
@@ -112,10 +113,38 @@ lost at least [199, 1024], and gained nothing
 ```
 Trimming first deletes the sets that `redundant_sets` reports. Then it goes through the rest from last to first, and deletes each that the others still kept cover. So list first the rules that you'd rather keep.
 
+### Retiring a rule
+That keeps a broad rule and deletes the narrow ones inside it. If the narrow ones are there to replace it, name it in `retire`.
+
+```stet
+import you/overlap { Union }
+import you/overlap/boxes { Box }
+
+fn main() {
+  // Rule 0 is the old one, and rules 1 and 2 replace it.
+  rules = Union([Box([(0, 19)]), Box([(0, 9)]), Box([(10, 19)])])
+  Console.print("as usual, delete {rules.trim().deleted}")
+  Console.print("to retire rule 0, delete {rules.trim(retire: [0]).deleted}")
+
+  // These replacements miss 10, so the old rule has to stay.
+  hasty = Union([Box([(0, 19)]), Box([(0, 9)]), Box([(11, 19)])])
+  Console.print("with a gap, delete {hasty.trim(retire: [0]).deleted}")
+}
+```
+```text
+as usual, delete [1, 2]
+to retire rule 0, delete [0]
+with a gap, delete [1, 2]
+```
+Trimming tries the named sets first, from last to first in the union, and deletes each that the others still there cover. So of two named sets that rely on each other, the later one goes. It then trims what's left as usual, as though the retired sets had never been listed. The answer's indexes are still those of the whole list.
+- A named set that can't go stays, and the sets inside it are deleted, so check that it's in `deleted`. Its member is one that no other *kept* set has. Its verdict has a case that all the other sets miss, if there is one.
+- The indexes may come in any order, and may repeat. One that no set has is a mistake, and the call panics.
+
 ### The work limit
-Some unions are too hard to settle, so each of the three calls takes a limit as its last argument, as in `rules.verdicts(1_000_000)` or `rules.compare(other, 0)`. A set that reaches it is undecided, and trimming keeps that set.
+Some unions are too hard to settle, so each of the three calls takes a limit, as in `rules.verdicts(1_000_000)`, `rules.trim(1000, retire: [0])` or `rules.compare(other, 0)`. A set that reaches it is undecided, and trimming keeps that set.
 - The limit is in steps, and never in time. A step compares one side of a box, or one fixed variable, with the part of a set that's being searched. The search gives up when it has to split that part again and has no steps left.
 - Each set gets the whole limit, so one hard set doesn't hide what another shows, and a call can take as many times the limit as there are sets. The default is `default_work_limit`, 100 million steps, which take about 0.3 s.
+- A named set that reaches the limit isn't retired. Any named set that stays is trimmed with the rest, and gets the whole limit again, so it can take twice as long. It may then be kept as needed, since the sets inside it are gone.
 - Zero is allowed. At any limit, a set that's inside a single other set is covered by one set alone, and a set that's inside a single set of the other union doesn't leave a comparison undecided.
 - Raising the limit never makes a decided verdict or comparison undecided. `Int.max_value()` is as good as no limit.
 
@@ -154,7 +183,7 @@ fn main() {
 ## Speed
 bench/main.stet times 500 sets of 1,000 variables or 30 axes, at the default accuracy, on one core. A draw takes 1 to 70 µs, and finding redundant sets about 1 ms. The size usually takes under half a second, but 7 to 12 s when nearly every case is covered many times over. All 500 contributions take up to 5 s. Each trial draws a whole member, so longer ones cost more: with 10,000 variables, a heavily covered size takes about 45 s.
 
-test/exact_full_size.stet times the exact answers at the default limit. All the verdicts on 500 firewall rules of four axes take 2 to 300 ms, and on 500 assignments that fix 3 of 1,000 variables, about 0.1 s. Trimming takes about as long, or less. Sets that all overlap cost more as they grow in number: 3,000 assignments that fix 3 of 10,000 variables take about 20 s.
+test/exact_full_size.stet times the exact answers at the default limit. All the verdicts on 500 firewall rules of four axes take 2 to 300 ms, and on 500 assignments that fix 3 of 1,000 variables, about 0.1 s. Trimming takes about as long, or less, and up to twice that if every set is named to retire. Sets that all overlap cost more as they grow in number: 3,000 assignments that fix 3 of 10,000 variables take about 20 s.
 
 ## What's proved
 These are proved for unions of the two built-in kinds, for every call that returns. Proofs don't cover chances, or that a call finishes.
@@ -168,8 +197,9 @@ These are proved for unions of the two built-in kinds, for every call that retur
 - The size counts the largest set in full. Its trials draw from the winner of a lottery among the other sets, and are scaled up to their total size. A contribution's trials draw from its own set, and are scaled up to that set's size.
 - The default risk is 1%. The default error is 1% for the size, and 5% for contributions, whatever risk you ask for.
 - At any limit, a verdict or a comparison is true or undecided. A member that's shown is where it's said to be, and "covered" or "nothing" overlooks no case. A "covered" verdict names other sets in ascending order, and none of them could be left out.
-- Trimming lists each set once, as deleted or as kept, in ascending order. Deleting all that it lists as deleted loses no member. Each kept set is undecided, or has a member that no other kept set has.
-- For those two, the last step of each search is checked on every call: that the member it found is in the right sets, or that the cover it built reaches all of its set. A bug in the search would panic there, and couldn't give a wrong answer.
+- Whichever sets you name, trimming lists each set once, as deleted or as kept, in ascending order. Deleting all that it lists as deleted loses no member. Each kept set is undecided, or has a member that no other kept set has.
+- If no search reaches the limit, trimming deletes each named set that the unnamed sets cover. The order of the names, and naming a set twice, never change its answer.
+- For those three, the last step of each search is checked on every call: that the member it found is in the right sets, or that the cover it built reaches all of its set. A bug in the search would panic there, and couldn't give a wrong answer.
 
 ## What's only tested
 - That draws are uniform, which takes that method, and also fair tickets and a fair draw from each set. Tests count the bits of long tickets and members, and the draws from small unions and from 300 huge sets, with light and with heavy overlap.
@@ -179,7 +209,8 @@ These are proved for unions of the two built-in kinds, for every call that retur
 - That on average a draw takes no more membership tests than there are sets, however they overlap, apart from checking what was drawn.
 - That an exact answer is ever decided, and that the search's own check never panics. Tests compare verdicts, trimmings and comparisons with small unions that are listed in full, and time 500 sets at the default limit.
 - The rules of the work limit: that a set inside a single other is settled at any limit, that raising the limit undoes no decision, and that an undecided set hides no difference.
-- The order in which trimming deletes. Tests compare it with a slow version that lists every case.
+- The order in which trimming deletes, with or without names, and so that naming no set changes nothing. Tests compare it with a slow version that lists every case.
+- That the sets that are left after retiring are trimmed just as a union of them alone would be, that a named set gets the whole limit, and that naming a set that doesn't exist panics.
 - Unions of your own kind of set, which run the same code as the built-in kinds.
 
 Nothing checks that a set of your own reports its true size, or draws uniformly. If it doesn't, the answers will be wrong.
