@@ -31,4 +31,4 @@
 - A verdict is also undecided if the set was found to be covered, but the limit came before the list of sets could be cut down. Trimming and comparing need no such list, so they may settle that set at the same limit.
 - Raising the limit may change which sets trimming deletes, and which member a comparison shows.
 - A named set that reaches the limit isn't retired. It's then trimmed with the rest, and gets the whole limit again. So the sets inside it are deleted, and it may be kept as needed and not as undecided.
-- A negative limit is the caller's mistake, and so is naming an index that no set has. It panics, or is refused at build time if the compiler can see it.
+- A negative limit is the caller's mistake. It panics, or is refused at build time if the compiler can see it. Naming an index that no set has is one too, and panics.

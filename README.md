@@ -200,6 +200,7 @@ These are proved for unions of the two built-in kinds, for every call that retur
 - Whichever sets you name, trimming lists each set once, as deleted or as kept, in ascending order. Deleting all that it lists as deleted loses no member. Each kept set is undecided, or has a member that no other kept set has.
 - If no search reaches the limit, trimming deletes each named set that the unnamed sets cover. The order of the names, and naming a set twice, never change its answer.
 - For those three, the last step of each search is checked on every call: that the member it found is in the right sets, or that the cover it built reaches all of its set. A bug in the search would panic there, and couldn't give a wrong answer.
+- Trimming gives no answer if you name an index that no set has. That's checked on every call.
 
 ## What's only tested
 - That draws are uniform, which takes that method, and also fair tickets and a fair draw from each set. Tests count the bits of long tickets and members, and the draws from small unions and from 300 huge sets, with light and with heavy overlap.
@@ -210,7 +211,7 @@ These are proved for unions of the two built-in kinds, for every call that retur
 - That an exact answer is ever decided, and that the search's own check never panics. Tests compare verdicts, trimmings and comparisons with small unions that are listed in full, and time 500 sets at the default limit.
 - The rules of the work limit: that a set inside a single other is settled at any limit, that raising the limit undoes no decision, and that an undecided set hides no difference.
 - The order in which trimming deletes, with or without names, and so that naming no set changes nothing. Tests compare it with a slow version that lists every case.
-- That the sets that are left after retiring are trimmed just as a union of them alone would be, that a named set gets the whole limit, and that naming a set that doesn't exist panics.
+- That the sets that are left after retiring are trimmed just as a union of them alone would be, and that a named set gets the whole limit.
 - Unions of your own kind of set, which run the same code as the built-in kinds.
 
 Nothing checks that a set of your own reports its true size, or draws uniformly. If it doesn't, the answers will be wrong.

@@ -203,16 +203,19 @@ pub fn Union.verdicts<S: BoxLike>(
 //
 // Before that, it tries the sets whose indexes are in `retire`, also from last to first, and
 // deletes each that the others cover, even from inside it. One that stays is trimmed with the rest,
-// and gets the whole limit again. The indexes may repeat and come in any order, but each has to be
-// a set's.
-// allow(slow-guard): trimming goes through the same indexes anyway
+// and gets the whole limit again. The indexes may repeat and come in any order, but one that no set
+// has is a mistake, and panics.
 pub fn Union.trim<S: BoxLike>(
   self,
   limit: WorkLimit = default_work_limit,
   retire: [Int] = [],
 ) -> Trimming<S.Member> {
-  require retire.all(index => 0 <= index < @sets.size)
+  claim every index in retire { 0 <= index < @sets.size }  // Or else it doesn't return.
   claim exact.is_true_trimming(result, @sets)
+
+  if retire.first_where(each => not (0 <= each < @sets.size)) is some(index) {
+    panic("there's no set {index} to retire")
+  }
 
   exact.trim(@sets, limit, retire)
 }

@@ -240,7 +240,7 @@ pub fn settle_assignments(
 
 // Only which sets are named matters, and not their order or how often each is named.
 pub proof fn box_names_are_a_set(union: Union<Box>, limit: WorkLimit, a: [Int], b: [Int]) {
-  require every index in a { 0 <= index < union.sets.size and b.has(index) }
+  require every index in a { b.has(index) }
   require every index in b { a.has(index) }
   claim if union.trim(limit, a) returns first {
     if union.trim(limit, b) returns second { first == second }
@@ -255,7 +255,7 @@ pub proof fn assignment_names_are_a_set(
   a: [Int],
   b: [Int],
 ) {
-  require every index in a { 0 <= index < union.sets.size and b.has(index) }
+  require every index in a { b.has(index) }
   require every index in b { a.has(index) }
   claim if union.trim(limit, a) returns first {
     if union.trim(limit, b) returns second { first == second }
