@@ -187,29 +187,39 @@ test/exact_full_size.stet times the exact answers at the default limit. All the 
 
 ## What's proved
 These are proved for unions of the two built-in kinds, for every call that returns. Proofs don't cover chances, or that a call finishes.
+
+**Sets**
 - A built-in set has exactly the members that it was asked for, and draws only those. A box's size is the product of its sides, and a partial assignment's is 2 to the number of its free variables.
+- A built-in set that's contained in another is reported as redundant, apart from the first of several equal ones. Deleting all the reported sets loses no member.
+
+**Draws**
 - There's a draw unless every set is empty, and it belongs to at least one set. For a set of your own, that's checked on every call, which panics if the set doesn't have what it drew.
+- A draw follows the fair method. It picks a set by a lottery, in which each set holds one ticket for each of its members, and draws from that set. Each member is accepted from exactly one of the sets that have it, and the draw tries again until one is accepted.
+
+**Estimates**
 - The size estimate and its whole range are never below the largest set or above the sum of all of them. A contribution is never above its set's size.
-- A built-in set that's contained in another is reported as redundant, apart from the first of several equal ones. Deleting all the reported sets loses no member (proved.stet).
-- A draw follows the fair method. Each try takes one ticket in a lottery where every set holds one for each of its members, and draws from the set that wins. A test accepts each member from exactly one of the sets that have it. The draw returns the first try that's accepted, however many that takes.
-- An estimate doesn't stop until both ends of its range pass the test of your error. For the size, that's measured against the range's low end, and for a contribution, against its set's size. The test itself divides in floating point, and is only tested.
-- An estimate counts every trial that it made, and its range is worked out from the risk that you passed and the number of the round that it stopped in. The formula for that is only tested.
-- The size counts the largest set in full. Its trials draw from the winner of a lottery among the other sets, and are scaled up to their total size. A contribution's trials draw from its own set, and are scaled up to that set's size.
+- The size counts the largest set in full, and samples the other sets by the same lottery. A contribution samples its own set. Each is scaled up to the total size of what it sampled.
+- An estimate counts every trial that it made, and works out its range from the risk that you passed. The formula for the range is only tested.
+- An estimate doesn't stop until its range passes a check against your error. For the size, the error is a fraction of the range's low end, and for a contribution, of its set's size. The check itself is only tested.
 - The default risk is 1%. The default error is 1% for the size, and 5% for contributions, whatever risk you ask for.
+
+**Verdicts, comparisons and trimming**
+
+Each search's answer is checked on every call, and the first two rules rest on that. So a bug in the search could panic or leave a set undecided, but couldn't make them false. No proof says when a search gives up, or that it ever decides.
 - At any limit, a verdict or a comparison is true or undecided. A member that's shown is where it's said to be, and "covered" or "nothing" overlooks no case. A "covered" verdict names other sets in ascending order, and none of them could be left out.
 - Whichever sets you name, trimming lists each set once, as deleted or as kept, in ascending order. Deleting all that it lists as deleted loses no member. Each kept set is undecided, or has a member that no other kept set has.
-- If no search reaches the limit, trimming deletes each named set that the unnamed sets cover. The order of the names, and naming a set twice, never change its answer.
-- For those three, the last step of each search is checked on every call: that the member it found is in the right sets, or that the cover it built reaches all of its set. A bug in the search would panic there, and couldn't give a wrong answer.
+- Trimming deletes each named set that the unnamed sets cover, unless a search gives up. The answer may not show that one did, since that set can then be kept as needed. This is proved for the code that `trim` calls. That `trim` hands it your names is only tested.
+- The order of the names, and naming a set twice, never change a trimming.
 - Trimming gives no answer if you name an index that no set has. That's checked on every call.
 
 ## What's only tested
-- That draws are uniform, which takes that method, and also fair tickets and a fair draw from each set. Tests count the bits of long tickets and members, and the draws from small unions and from 300 huge sets, with light and with heavy overlap.
-- That the truth is in an estimate's range as often as you asked. The ranges come from the Chernoff bound, in floating point, and the rounds share the risk. Tests compare them with exact binomial chances, and work the risk back out of the ranges that are returned, for risks down to 1e-30.
+- That draws are uniform, which takes the fair method, and also fair tickets and a fair draw from each set. Tests count the bits of long tickets and members, and the draws from small unions and from 300 huge sets, with light and with heavy overlap.
+- That the truth is in an estimate's range as often as you asked. The ranges come from the Chernoff bound, in floating point. An estimate runs its trials in rounds, which share the risk. Tests compare them with exact binomial chances, and work the risk back out of the ranges that are returned, for risks down to 1e-30.
 - That the trials add up to an estimate of the right number, and that a contribution counts the members that no other set has. Tests compare estimates with unions that are listed in full, and with 300 huge sets whose answers are known.
 - That a printed range holds the real one. The proofs are about an estimate's fields, and not its text.
 - That on average a draw takes no more membership tests than there are sets, however they overlap, apart from checking what was drawn.
 - That an exact answer is ever decided, and that the search's own check never panics. Tests compare verdicts, trimmings and comparisons with small unions that are listed in full, and time 500 sets at the default limit.
-- The rules of the work limit: that a set inside a single other is settled at any limit, that raising the limit undoes no decision, and that an undecided set hides no difference.
+- The rules of the work limit: that a search gives up only at your limit, that a set inside a single other is settled at any limit, that raising the limit undoes no decision, and that an undecided set hides no difference.
 - The order in which trimming deletes, with or without names, and so that naming no set changes nothing. Tests compare it with a slow version that lists every case.
 - That the sets that are left after retiring are trimmed just as a union of them alone would be, and that a named set gets the whole limit.
 - Unions of your own kind of set, which run the same code as the built-in kinds.
