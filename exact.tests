@@ -513,3 +513,12 @@ test "an undecided set doesn't hide the difference that a later one shows, or us
     Union(pigeonholes(12) + [PartialAssignment(2, [(0, false)]), PartialAssignment(2, [(1, true)])])
   expect here.compare(there, 10_000).only_here == :member([true, false])
 }
+
+test "a set is needed for the same member, however another's pairs are written" {
+  limit = each(0, default_work_limit)
+  pairs = each([(1, false), (0, false)].list(), [(1, false), (0, false), (1, false)].list())
+  plain = Union([PartialAssignment(2, []), PartialAssignment(2, [(0, false), (1, false)])])
+  rewritten = Union([PartialAssignment(2, []), PartialAssignment(2, pairs)])
+  expect rewritten.verdicts(limit) == plain.verdicts(limit)
+  expect rewritten.trim(limit) == plain.trim(limit)
+}
