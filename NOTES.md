@@ -16,7 +16,7 @@
 10. None of the sets that a "covered" verdict names could be left out.
 11. At any limit, a set that's inside a single other set is covered by one set alone, and one that's inside a single set of the other union never leaves a comparison undecided.
 12. Raising the limit never makes a decided verdict or comparison undecided, and one undecided set never hides a difference that another set shows.
-13. The same question always gets the same verdicts, trimming or comparison.
+13. The same question always gets the same verdicts, trimming or comparison. Equal sets in the same order are the same question, however their pairs were written.
 14. A set that I name to retire is deleted if the sets still there cover it, even from inside it, unless the limit comes first. The sets that are left are trimmed as though the retired ones had never been listed.
 15. If I name no set, trimming answers exactly as it does without names.
 16. The order in which I name sets, and naming one twice, never change the answer.

@@ -50,7 +50,7 @@ demo/main.stet does the same for a firewall's rules, and shows their verdicts.
 An `Estimate` has a `value`, and a range from `low` to `high`. By default, each has at most a 1% risk that the truth is outside its range. To choose the error and the risk, pass `Accuracy { error: 0.001, risk: 1e-9 }` after the generator. A field that you leave out keeps its default. Halving the error can take four times as long, but a lower risk costs little. Printing rounds a long count to four digits and widens the range to suit, so read the fields if you need more.
 
 ## Cleaning up rules
-An estimate can't tell "adds nothing" from "adds little". `verdicts`, `trim` and `compare` can, for unions of boxes or of partial assignments. They use no randomness, so the same question always gets the same answer.
+An estimate can't tell "adds nothing" from "adds little". `verdicts`, `trim` and `compare` can, for unions of boxes or of partial assignments. They use no randomness, so equal sets in the same order always get the same answer, however their pairs were written.
 
 ```stet
 import you/overlap { Difference, Union }
@@ -220,6 +220,7 @@ Each search's answer is checked on every call, and the first two rules rest on t
 - That on average a draw takes no more membership tests than there are sets, however they overlap, apart from checking what was drawn.
 - That an exact answer is ever decided, and that the search's own check never panics. Tests compare verdicts, trimmings and comparisons with small unions that are listed in full, and time 500 sets at the default limit.
 - The rules of the work limit: that a search gives up only at your limit, that a set inside a single other is settled at any limit, that raising the limit undoes no decision, and that an undecided set hides no difference.
+- That equal sets get the same answers. Tests shuffle and repeat the pairs of random unions.
 - The order in which trimming deletes, with or without names, and so that naming no set changes nothing. Tests compare it with a slow version that lists every case.
 - That the sets that are left after retiring are trimmed just as a union of them alone would be, and that a named set gets the whole limit.
 - Unions of your own kind of set, which run the same code as the built-in kinds.

@@ -105,12 +105,14 @@ pub PartialAssignment is Nestable {
 // assignment, and a free variable needs no side.
 pub PartialAssignment is BoxLike {
   fn block(self) -> Block {
+    // A search follows the order of the sides, so equal sets have to list theirs alike.
+    variables = @fixed.keys().sorted()
     var sides = Map<Int, Side>()
-    for variable, value in @fixed {
+    for done, variable in variables {
       invariant every at, side in sides { @fixed.has(at) and side == side_for(@fixed[at]) }
-      invariant every at, _ in @fixed { _rest.has(at) or sides.has(at) }
+      invariant every at in variables[..done] { sides.has(at) }
 
-      sides[variable] = side_for(value)
+      sides[variable] = side_for(@fixed[variable])
     }
 
     Block(@variable_count, sides)
