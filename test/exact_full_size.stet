@@ -1,4 +1,5 @@
 // Runs the exact answers at full size and the default limit, where each has to take under 10 s.
+import arrays
 import overlap { BoxLike, Union }
 import random { Rng }
 import overlap/assignments { PartialAssignment }
@@ -133,6 +134,99 @@ fn check_deep_search() {
   check("50,000 points cover their range", comparison.only_here is :nothing)
 }
 
+// Which piece is cut next: any, the oldest for an even tree, or the newest for a priority list.
+// A vine is as deep as half of that list, and each branch off its trunk is cut once more.
+type Growth = random | even | chain | vine
+
+// Cuts a box in two, again and again, at a random place on a random axis. The pieces are shuffled.
+fn split(whole: List<(Int, Int)>, growth: Growth, edit rng: Rng) -> List<List<(Int, Int)>> {
+  var pieces = [whole].list()
+  while pieces.size < 500 {
+    at = match growth {
+      :random => rng.below(pieces.size)
+      :even => 0
+      :chain => pieces.size - 1
+      :vine => max(pieces.size - 2 - pieces.size % 2, 0)
+    }
+
+    piece = pieces.remove(at)
+    axes = List.filled_by(piece.size, axis => axis).filter(axis => piece[axis].0 < piece[axis].1)
+    axis = rng.choice(axes) else {
+      pieces.insert(rng.below(pieces.size), piece)
+      continue
+    }
+
+    (low, high) = piece[axis]
+    last = rng.between(low, high - 1)
+    var halves = [(low, last), (last + 1, high)]
+    rng.shuffle(edit halves)
+    for half in halves.sorted_by(side => side.1 - side.0) {
+      var part = copy piece
+      part[axis] = half
+      pieces.push(part)
+    }
+  }
+
+  rng.shuffle(edit pieces)
+  pieces
+}
+
+// Each side is from 0 to 1, or has just the one value that its variable is fixed to.
+fn assignment_in(ranges: [(Int, Int)]) -> PartialAssignment {
+  var pairs = List<(Int, Bool)>()
+  for variable, (low, high) in ranges {
+    if low == high { pairs.push((variable, low == 1)) }
+  }
+
+  PartialAssignment(ranges.size, pairs)
+}
+
+// Both lists are splits of the whole, so every answer is known.
+fn check_split<S: BoxLike + Copy>(title: Str, whole: S, pieces: List<S>, others: List<S>) {
+  union = Union([whole].list() + pieces)
+  trimming = in_time("{title}, retiring", () => union.trim(retire: [0]))
+  check("{title}: the whole is retired", trimming.deleted == [0])
+  check("{title}: each piece is needed", trimming.kept.all(each => each.reason is :needed(_)))
+
+  verdicts = in_time("{title}, verdicts", () => union.verdicts())
+  check("{title}: it takes every piece", verdicts[0] is :covered(by) and by.size == pieces.size)
+  check("{title}: each is in the whole", verdicts[1..].all(verdict => verdict is :covered([0])))
+
+  gapped = Union([whole].list() + pieces[1..])
+  check(
+    "{title}: the whole is needed for a missing piece",
+    in_time("{title}, a gap", () => gapped.verdicts())[0] is :needed(member)
+      and pieces[0].has(member),
+  )
+
+  for sets in [[whole].list(), others] {
+    comparison = in_time("{title}, against {sets.size}", () => Union(pieces).compare(Union(sets)))
+    check("{title}: nothing is lost", comparison.only_here is :nothing)
+    check("{title}: nothing is gained", comparison.only_there is :nothing)
+  }
+}
+
+fn check_splits(growth: Growth, edit rng: Rng) {
+  for axis_count in [2, 10, 20, 30] {
+    whole = List.filled(axis_count, (0, 999_999))
+    [pieces, others] =
+      arrays.map([0, 1], _ => split(whole, growth, edit rng).map(each => Box(each)))
+    check_split("{growth} split of {axis_count} axes", Box(whole), pieces, others)
+  }
+
+  for variable_count in [100, 1000] {
+    whole = List.filled(variable_count, (0, 1))
+    [pieces, others] =
+      arrays.map([0, 1], _ => split(whole, growth, edit rng).map(each => assignment_in(each)))
+    check_split(
+      "{growth} split of {variable_count} variables",
+      assignment_in(whole),
+      pieces,
+      others,
+    )
+  }
+}
+
 fn main() {
   var rng = random.new(1)
   check_clean_up("networks", Union(List.filled_by(500, _ => network_rule(edit rng))), edit rng)
@@ -148,4 +242,5 @@ fn main() {
   check_too_hard()
   check_too_hard_to_retire()
   check_deep_search()
+  for growth in Growth.all { check_splits(growth, edit rng) }
 }
