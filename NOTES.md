@@ -20,6 +20,7 @@
 14. A set that I name to retire is deleted if the sets still there cover it, even from inside it, unless the limit comes first. The sets that are left are trimmed as though the retired ones had never been listed.
 15. If I name no set, trimming answers exactly as it does without names.
 16. The order in which I name sets, and naming one twice, never change the answer.
+17. If a set was cut in two, again and again, into as many as 500 pieces, then retiring it, the verdicts on it and its pieces, and comparing it with them or two such splits with each other are decided in seconds at the default limit, in any order of variables, axes and sets.
 
 ## Other rules
 - A box with no sides has one point, the empty list.

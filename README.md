@@ -145,6 +145,9 @@ Some unions are too hard to settle, so each of the three calls takes a limit, as
 - The limit is in steps, and never in time. A step compares one side of a box, or one fixed variable, with the part of a set that's being searched. The search gives up when it has to split that part again and has no steps left.
 - Each set gets the whole limit, so one hard set doesn't hide what another shows, and a call can take as many times the limit as there are sets. The default is `default_work_limit`, 100 million steps, which take about 0.3 s.
 - A named set that reaches the limit isn't retired. Any named set that stays is trimmed with the rest, and gets the whole limit again, so it can take twice as long. It may then be kept as needed, since the sets inside it are gone.
+- There's no limit on a whole call. **Many overlapping rules on few variables can take minutes, and leave even an unrelated set undecided.** 500 rules that each fix 3 of 110 variables do both.
+- **Unused variables cost time beyond the limit,** since every search sets up each variable, and a step only counts the fixed ones. A million of them can turn a tenth of a second into a minute.
+- A set that's been cut in two, again and again, into as many as 500 pieces, is well within the default, however its variables, axes and pieces are ordered. That goes for retiring it, the verdicts on it and its pieces, and comparing it with them or with another such split.
 - Zero is allowed. At any limit, a set that's inside a single other set is covered by one set alone, and a set that's inside a single set of the other union doesn't leave a comparison undecided.
 - Raising the limit never makes a decided verdict or comparison undecided. `Int.max_value()` is as good as no limit.
 
@@ -183,7 +186,7 @@ fn main() {
 ## Speed
 bench/main.stet times 500 sets of 1,000 variables or 30 axes, at the default accuracy, on one core. A draw takes 1 to 70 µs, and finding redundant sets about 1 ms. The size usually takes under half a second, but 7 to 12 s when nearly every case is covered many times over. All 500 contributions take up to 5 s. Each trial draws a whole member, so longer ones cost more: with 10,000 variables, a heavily covered size takes about 45 s.
 
-test/exact_full_size.stet times the exact answers at the default limit. All the verdicts on 500 firewall rules of four axes take 2 to 300 ms, and on 500 assignments that fix 3 of 1,000 variables, about 0.1 s. Trimming takes about as long, or less, and up to twice that if every set is named to retire. Sets that all overlap cost more as they grow in number: 3,000 assignments that fix 3 of 10,000 variables take about 20 s.
+test/exact_full_size.stet times the exact answers at the default limit. All the verdicts on 500 firewall rules of four axes take 2 to 300 ms, and on 500 assignments that fix 3 of 1,000 variables, about 0.1 s. Trimming takes about as long, or less, and up to twice that if every set is named to retire. Sets that all overlap cost more as they grow in number: 3,000 assignments that fix 3 of 10,000 variables take about 20 s. On a set that's split into 500 pieces, each call takes under half a second, but comparing two priority lists of 500 rules on different variables takes about 4 s.
 
 ## What's proved
 These are proved for unions of the two built-in kinds, for every call that returns. Proofs don't cover chances, or that a call finishes.
@@ -218,7 +221,7 @@ Each search's answer is checked on every call, and the first two rules rest on t
 - That the trials add up to an estimate of the right number, and that a contribution counts the members that no other set has. Tests compare estimates with unions that are listed in full, and with 300 huge sets whose answers are known.
 - That a printed range holds the real one. The proofs are about an estimate's fields, and not its text.
 - That on average a draw takes no more membership tests than there are sets, however they overlap, apart from checking what was drawn.
-- That an exact answer is ever decided, and that the search's own check never panics. Tests compare verdicts, trimmings and comparisons with small unions that are listed in full, and time 500 sets at the default limit.
+- That an exact answer is ever decided, and that the search's own check never panics. Tests compare verdicts, trimmings and comparisons with small unions that are listed in full, and time 500 sets at the default limit, including splits of several shapes.
 - The rules of the work limit: that a search gives up only at your limit, that a set inside a single other is settled at any limit, that raising the limit undoes no decision, and that an undecided set hides no difference.
 - That equal sets get the same answers. Tests shuffle and repeat the pairs of random unions.
 - The order in which trimming deletes, with or without names, and so that naming no set changes nothing. Tests compare it with a slow version that lists every case.

@@ -54,3 +54,17 @@ test "a gap is found in few steps, though most ways of splitting lead to a hard 
   sets.swap(0, each(13, 500, 948))
   expect search_first(sets, 1_000_000) is :gap(_)
 }
+
+test "a priority list takes a few steps for each pair of its sets, though they're long" {
+  // Each set has one variable true and all the earlier ones false, and the last has them all false.
+  is_mirrored = each(false, true)
+  pieces = List.filled_by(500, rank => {
+    pairs = List.filled_by(min(rank + 1, 499), at => {
+      (if is_mirrored { 498 - at } else { at }, at == rank)
+    })
+
+    PartialAssignment(499, pairs)
+  })
+
+  expect search_first([PartialAssignment(499, [])].list() + pieces, 4 * 500 * 500) is :covered(_)
+}
