@@ -189,7 +189,7 @@ bench/main.stet times 500 sets of 1,000 variables or 30 axes, at the default acc
 test/exact_full_size.stet times the exact answers at the default limit. All the verdicts on 500 firewall rules of four axes take 2 to 300 ms, and on 500 assignments that fix 3 of 1,000 variables, about 0.1 s. Trimming takes about as long, or less, and up to twice that if every set is named to retire. Sets that all overlap cost more as they grow in number: 3,000 assignments that fix 3 of 10,000 variables take about 20 s. On a set that's split into 500 pieces, each call takes under half a second, but comparing two priority lists of 500 rules on different variables takes about 4 s.
 
 ## What's proved
-These are proved for unions of the two built-in kinds, for every call that returns. Proofs don't cover chances, or that a call finishes.
+These are proved for unions of the two built-in kinds, for every call that returns. Proofs don't cover chances, or that a call finishes. To recheck them in your own project, run `stet prove deps`.
 
 **Sets**
 - A built-in set has exactly the members that it was asked for, and draws only those. A box's size is the product of its sides, and a partial assignment's is 2 to the number of its free variables.

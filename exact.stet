@@ -3,7 +3,7 @@
 import ./blocks { Block, BoxLike, stands_for }
 import ./covers { is_in }
 import ./nesting { nests_consistently, supersedes }
-import ./search { search }
+import ./search { Finding, search }
 
 pub type WorkLimit = Int where it >= 0
 
@@ -91,103 +91,114 @@ pub fn trim<S: BoxLike>(sets: [S], limit: WorkLimit, retire: [Int]) -> Trimming<
   }
 
   blocks = blocks_of(sets)
-  named = in_order(retire, sets.size)
-  prove every index in 0..sets.size {
-    if is_replaced(index, retire, sets) { is_replaced(index, named, sets) }
+  all = indexes_below(sets.size)
+  retiring = thin_out(in_order(retire, sets.size), all, sets, blocks, limit)
+  outermost = not_redundant(retiring.left, sets)
+  trimmed = thin_out(outermost, outermost, sets, blocks, limit)
+  proof covers_in_turn(trimmed.left, outermost, retiring.left, sets)
+  proof covers_in_turn(trimmed.left, retiring.left, all, sets)
+  prove every index, point in retiring.gaps { not is_replaced(index, retire, sets) } by {
+    is_not_replaced(S.member_for(point), index, retire, retiring.left, sets)
   }
 
-  trim_among(not_retired(named, sets, blocks, limit), sets, blocks, limit)
+  prove every index in trimmed.left { retiring.left.has(index) and all.has(index) }
+  prove if search never returned :undecided {
+    every index in trimmed.left { retiring.gaps.has(index) or not retire.has(index) }
+  }
+
+  trimming_of(trimmed, sets)
 }
 
-// Lists the sets that are left after deleting, from last to first, each named one that the others
-// still there are found to cover.
-fn not_retired<S: BoxLike>(
-  named: [Int],
+// Words what's left as the answer. A set that has no point of its own is undecided.
+fn trimming_of<S: BoxLike>(thinned: Thinned, sets: [S]) -> Trimming<S.Member> {
+  proved require ascends(thinned.left) and every index in thinned.left { 0 <= index < sets.size }
+  proved require every index in 0..sets.size { is_covered(index, thinned.left, sets) }
+  proved require every index, point in thinned.gaps {
+    is_only_in(S.member_for(point), index, thinned.left, sets)
+  }
+
+  claim is_true_trimming(result, sets)
+  claim every each in result.kept { thinned.left.has(each.set) }
+
+  kept = thinned.left.map(set => match thinned.gaps.get(set) {
+    some(point) => Kept<S.Member> { set, reason: :needed(S.member_at(point)) }
+    none => Kept<S.Member> { set, reason: :undecided }
+  })
+
+  prove kept.map(each => each.set) == thinned.left
+  proof nothing_is_lost(thinned.left, sets)
+  Trimming { deleted: indexes_below(sets.size).filter(index => not thinned.left.has(index)), kept }
+}
+
+// The indexes of the sets that are left, and for each that was found to be needed, a point that
+// only it has. A set that was tried, and is left with no point, reached the limit.
+data Thinned { left: List<Int>, gaps: Map<Int, List<Int>> }
+
+// Tries sets from last to first, and deletes each that the others still there are found to cover.
+fn thin_out<S: BoxLike>(
+  tried: [Int],
+  among: [Int],
   sets: [S],
   blocks: [Block],
   limit: WorkLimit,
-) -> List<Int> {
-  proved require all_stand_for(blocks, sets) and every index in named { 0 <= index < sets.size }
-  claim loses_nothing(result, sets) and every index in result { 0 <= index < sets.size }
-  claim every index in 0..sets.size { named.has(index) or result.has(index) }
-  claim if search never returned :undecided {
-    every index in result { not is_replaced(index, named, sets) }
+) -> Thinned {
+  proved require all_stand_for(blocks, sets) and ascends(among)
+  proved require every index in tried { 0 <= index < sets.size }
+  claim is_part_of(result.left, among) and covers_all(result.left, among, sets)
+  claim every index in among { tried.has(index) or result.left.has(index) }
+  claim every index, point in result.gaps {
+    is_only_in(S.member_for(point), index, result.left, sets)
   }
 
-  var remaining = indexes_below(sets.size)
-  for at, set in reverse named {
-    invariant loses_nothing(remaining, sets) and every index in remaining { 0 <= index < sets.size }
-    invariant every index in 0..sets.size { named.has(index) or remaining.has(index) }
+  claim if search never returned :undecided {
+    every index in tried { result.gaps.has(index) or not result.left.has(index) }
+  }
+
+  var left = copy among, gaps = Map<Int, List<Int>>()
+  for at, set in reverse tried {
+    invariant is_part_of(left, among) and covers_all(left, among, sets)
+    invariant every index in among { tried.has(index) or left.has(index) }
+    invariant every index, point in gaps { is_only_in(S.member_for(point), index, left, sets) }
     invariant if search never returned :undecided {
-      every done in named[at..] { not (remaining.has(done) and is_replaced(done, named, sets)) }
+      every done in tried[at..] { gaps.has(done) or not left.has(done) }
     }
 
-    rest = all_but(remaining, set)
-    var steps_left: Int = limit
-    match search(blocks[set], blocks, rest, edit steps_left) {
-      :gap(point) => {
-        spec member = S.member_for(point)
-        prove is_in_set(member, sets, set)
-        prove every other in rest { not is_in_set(member, sets, other) }
-        prove not is_replaced(set, named, sets)
+    // A member that the rest lack is still this set's alone after more of them are deleted.
+    rest = all_but(left, set)
+    match search_set(set, rest, sets, blocks, limit) {
+      :gap(point) => gaps[set] = point
+      :covered(_) => {
+        proof covers_in_turn(rest, left, among, sets)
+        left = rest
       }
-      :covered(_) => remaining = rest
       :undecided => {}
     }
   }
 
-  remaining
+  Thinned { left, gaps }
 }
 
-// Trims as though only the sets at `indexes` were listed, and counts the rest as deleted.
-fn trim_among<S: BoxLike>(
-  indexes: [Int],
+// Searches one set with the whole limit, and says what that shows of its members.
+fn search_set<S: BoxLike>(
+  set: Int,
+  others: [Int],
   sets: [S],
   blocks: [Block],
   limit: WorkLimit,
-) -> Trimming<S.Member> {
-  proved require all_stand_for(blocks, sets)
-  proved require loses_nothing(indexes, sets) and every index in indexes { 0 <= index < sets.size }
-  claim is_true_trimming(result, sets)
-  claim every each in result.kept { indexes.has(each.set) }
+) -> Finding {
+  proved require 0 <= set < sets.size and all_stand_for(blocks, sets)
+  claim if result is :gap(point) { is_only_in(S.member_for(point), set, others, sets) }
+  claim if result is :covered(_) { is_covered(set, others, sets) }
+  claim if result is :undecided { search returned :undecided }
 
-  var remaining = not_redundant(indexes, sets)
-  var kept = List<Kept<S.Member>>()
-  for set in reverse 0..sets.size {
-    invariant loses_nothing(remaining, sets)
-    invariant every index in remaining { 0 <= index < sets.size and indexes.has(index) }
-    invariant every each in kept {
-      each.set >= set and remaining.has(each.set) and has_true_reason(each, remaining, sets)
-    }
-
-    invariant every index in remaining {
-      index < set or any each in kept { each.set == index }
-    }
-
-    invariant every later in 0..kept.size {
-      every earlier in 0..later { kept[earlier].set > kept[later].set }
-    }
-
-    if not remaining.has(set) { continue }
-
-    // A member that the rest lack is still this set's alone after more of them are deleted.
-    rest = all_but(remaining, set)
-    var steps_left: Int = limit
-    match search(blocks[set], blocks, rest, edit steps_left) {
-      :gap(point) => kept.push(Kept { set, reason: :needed(S.member_at(point)) })
-      :covered(_) => remaining = rest
-      :undecided => kept.push(Kept { set, reason: :undecided })
-    }
-  }
-
-  kept.reverse()
-  Trimming { deleted: indexes_below(sets.size).filter(index => not remaining.has(index)), kept }
+  var steps_left: Int = limit
+  search(blocks[set], blocks, others, edit steps_left)
 }
 
 // Leaves out the sets that would be reported as redundant if only those at `indexes` were listed.
 fn not_redundant<S: BoxLike>(indexes: [Int], sets: [S]) -> List<Int> {
-  proved require loses_nothing(indexes, sets) and every index in indexes { 0 <= index < sets.size }
-  claim loses_nothing(result, sets) and every index in result { indexes.has(index) }
+  proved require ascends(indexes) and every index in indexes { 0 <= index < sets.size }
+  claim is_part_of(result, indexes) and covers_all(result, indexes, sets)
   claim every index in indexes {
     result.has(index) == is_outermost_among(indexes, sets, index)
   }
@@ -195,7 +206,7 @@ fn not_redundant<S: BoxLike>(indexes: [Int], sets: [S]) -> List<Int> {
   prove nests_consistently(sets)
   var remaining = copy indexes
   for at, set in indexes {
-    invariant loses_nothing(remaining, sets) and every index in remaining { indexes.has(index) }
+    invariant is_part_of(remaining, indexes) and covers_all(remaining, indexes, sets)
     invariant every index in indexes {
       remaining.has(index) or any other in remaining { supersedes(sets, other, index) }
     }
@@ -307,8 +318,29 @@ spec fn loses_nothing<S: BoxLike>(kept: [Int], sets: [S]) -> Bool {
 
 spec fn has_true_reason<S: BoxLike>(each: Kept<S.Member>, kept: [Int], sets: [S]) -> Bool {
   :needed(member) = each.reason else return true
-  is_in_set(member, sets, each.set)
-    and every other in kept { other == each.set or not is_in_set(member, sets, other) }
+  is_only_in(member, each.set, kept, sets)
+}
+
+spec fn is_only_in<S: BoxLike>(member: S.Member, index: Int, among: [Int], sets: [S]) -> Bool {
+  is_in_set(member, sets, index)
+    and every other in among { other == index or not is_in_set(member, sets, other) }
+}
+
+// Whether the sets at `by` together have every member of this one.
+spec fn is_covered<S: BoxLike>(index: Int, by: [Int], sets: [S]) -> Bool {
+  every member: S.Member {
+    if is_in_set(member, sets, index) {
+      any other in by { is_in_set(member, sets, other) }
+    }
+  }
+}
+
+spec fn covers_all<S: BoxLike>(by: [Int], indexes: [Int], sets: [S]) -> Bool {
+  every index in indexes { is_covered(index, by, sets) }
+}
+
+spec fn is_part_of(part: [Int], whole: [Int]) -> Bool {
+  ascends(part) and every index in part { whole.has(index) }
 }
 
 // Of the sets at `indexes`, any that contains this one is an equal one, and isn't listed earlier.
@@ -322,6 +354,10 @@ spec fn is_outermost_among<S: BoxLike>(indexes: [Int], sets: [S], index: Int) ->
 
 // Whether this set is named, and the sets that aren't named have all of its members.
 spec fn is_replaced<S: BoxLike>(index: Int, named: [Int], sets: [S]) -> Bool {
+  opaque
+
+  claim if result { named.has(index) }
+
   named.has(index) and every member: S.Member {
     if is_in_set(member, sets, index) {
       any other in 0..sets.size { not named.has(other) and is_in_set(member, sets, other) }
@@ -357,7 +393,30 @@ spec fn ascends(indexes: [Int]) -> Bool {
   }
 }
 
-// The rest are about blocks, and only serve the proofs.
+// The rest only serve the proofs. A project that adds this package proves them with no saved proof
+// to help, so each step about members is a small lemma. test/prove_deps.sh checks that.
+
+proof fn covers_in_turn<S: BoxLike>(first: [Int], second: [Int], third: [Int], sets: [S]) {
+  require covers_all(first, second, sets) and covers_all(second, third, sets)
+  claim covers_all(first, third, sets)
+}
+
+proof fn nothing_is_lost<S: BoxLike>(kept: [Int], sets: [S]) {
+  require every index in 0..sets.size { is_covered(index, kept, sets) }
+  claim loses_nothing(kept, sets)
+}
+
+proof fn is_not_replaced<S: BoxLike>(
+  member: S.Member,
+  index: Int,
+  named: [Int],
+  left: [Int],
+  sets: [S],
+) {
+  require is_only_in(member, index, left, sets)
+  require every other in 0..sets.size { named.has(other) or left.has(other) }
+  claim not is_replaced(index, named, sets)
+}
 
 spec fn all_stand_for<S: BoxLike>(blocks: [Block], sets: [S]) -> Bool {
   blocks.size == sets.size and every index, set in sets { stands_for(blocks[index], set) }
