@@ -224,9 +224,7 @@ fn expect_right_trimmings<S: BoxLike>(union: Union<S>, cases: [S.Member]) {
   for limit in rising_limits {
     trimming = union.trim(limit)
     kept = trimming.kept.map(each => each.set)
-    undecided =
-      trimming.kept.filter_map(each => if each.reason is :undecided { each.set } else { none })
-    expect kept == plainly_kept(union, undecided, cases)
+    expect kept == plainly_kept(union, undecided_in(trimming), cases)
     expect trimming.deleted == indexes.filter(index => not kept.has(index))
     expect trimming.deleted.all(index => is_covered(sets, index, kept, cases))
     for each in trimming.kept {
@@ -424,10 +422,23 @@ test "of named sets that rely on each other, the later one is retired" {
   expect intervals([(0, 9), (0, 19), (10, 19)]).trim(retire: retire).deleted == [1]
 }
 
-test "a named set that reaches the limit is trimmed with the rest" {
-  union = broad_and_halves()
+fn undecided_in<Member>(trimming: Trimming<Member>) -> List<Int> {
+  trimming.kept.filter_map(each => if each.reason is :undecided { each.set } else { none })
+}
+
+test "a named set that reaches the limit is undecided, and its replacements stay" {
+  union = intervals([(0, 19), (0, 9), (10, 19), (2, 5), (100, 109)])
+  settled = union.trim(retire: [0])
+  expect settled.deleted == [0, 3] and keeps_as_needed(union, settled, [1, 2, 4])
+
   trimming = union.trim(0, retire: [0])
-  expect trimming.deleted == [1, 2] and keeps_as_needed(union, trimming, [0])
+  expect trimming.deleted == [3] and undecided_in(trimming) == [0, 1, 2]
+  expect trimming.kept[3] == Kept { set: 4, reason: :needed([100]) }
+}
+
+test "replacements with a gap stay too, until the limit lets the gap be found" {
+  trimming = intervals([(0, 19), (0, 9), (11, 19)]).trim(0, retire: [0])
+  expect trimming.deleted.is_empty() and undecided_in(trimming) == [0, 1, 2]
 }
 
 test "a named set that reaches the limit doesn't use up another's steps" {
