@@ -84,6 +84,7 @@ fn pared(target: Block, blocks: [Block], named: [Int], edit steps_left: Int) -> 
 
 pub fn trim<S: BoxLike>(sets: [S], limit: WorkLimit, retire: [Int]) -> Trimming<S.Member> {
   claim is_true_trimming(result, sets)
+  claim is_fair_retirement(result, retire, sets)
 
   // Unless a search reaches the limit, no named set stays where the unnamed ones would do.
   claim if search never returned :undecided {
@@ -306,6 +307,37 @@ pub spec fn is_true_trimming<S: BoxLike>(trimming: Trimming<S.Member>, sets: [S]
     and (every index in 0..sets.size { trimming.deleted.has(index) != kept.has(index) })
     and loses_nothing(kept, sets)
     and every each in trimming.kept { has_true_reason(each, kept, sets) }
+}
+
+// A named set that the unnamed ones cover is never called needed, and an unnamed set is never
+// deleted on account of a named one that's undecided.
+pub spec fn is_fair_retirement<S: BoxLike>(
+  trimming: Trimming<S.Member>,
+  named: [Int],
+  sets: [S],
+) -> Bool {
+  (every each in trimming.kept {
+    each.reason is :undecided or not is_replaced(each.set, named, sets)
+  })
+    and every index in trimming.deleted {
+      named.has(index) or is_safely_covered(index, trimming.kept, named, sets)
+    }
+}
+
+spec fn is_safely_covered<S: BoxLike>(
+  index: Int,
+  kept: [Kept<S.Member>],
+  named: [Int],
+  sets: [S],
+) -> Bool {
+  every member: S.Member {
+    if is_in_set(member, sets, index) {
+      any each in kept {
+        is_in_set(member, sets, each.set)
+          and not (named.has(each.set) and each.reason is :undecided)
+      }
+    }
+  }
 }
 
 spec fn loses_nothing<S: BoxLike>(kept: [Int], sets: [S]) -> Bool {

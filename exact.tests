@@ -317,15 +317,36 @@ fn expect_right_retirements<S: BoxLike + Copy of Equal + Copy>(
     trimming = union.trim(limit, named)
     expect trimming == trimmed_alone(sets, left, limit)
     expect trimming == union.trim(limit, jumbled)
+    expect_harmless(sets, trimming, named, cases)
+    expect limit < default_work_limit or undecided_in(trimming).is_empty()
+  }
+}
 
-    // No case is lost, and no named set stays where the unnamed ones plainly do its job.
-    kept = trimming.kept.map(each => each.set)
-    unnamed = indexes.filter(index => not named.has(index))
-    expect trimming.deleted.all(index => is_covered(sets, index, kept, cases))
-    for set in named.filter(index => kept.has(index)) {
-      expect not unnamed.any(other => sets[set].is_inside(sets[other]))
-      expect limit < default_work_limit or not is_covered(sets, set, unnamed, cases)
+// What a planner relies on at any limit, however trimming goes about it.
+fn expect_harmless<S: BoxLike>(
+  sets: [S],
+  trimming: Trimming<S.Member>,
+  named: [Int],
+  cases: [S.Member],
+) {
+  (kept, undecided) = (trimming.kept.map(each => each.set), undecided_in(trimming))
+  for each in trimming.kept {
+    if each.reason is :needed(member) {
+      expect kept.filter(index => sets[index].has(member)) == [each.set]
     }
+  }
+
+  // No case is lost, and no unnamed set goes on account of a named one that's undecided.
+  reliable = kept.filter(index => not (named.has(index) and undecided.has(index)))
+  for set in trimming.deleted {
+    expect is_covered(sets, set, if named.has(set) { kept } else { reliable }, cases)
+  }
+
+  // No named set is called needed where the unnamed ones do its job.
+  unnamed = List.filled_by(sets.size, index => index).filter(index => not named.has(index))
+  for set in named.filter(index => kept.has(index)) {
+    expect not unnamed.any(other => sets[set].is_inside(sets[other]))
+    expect undecided.has(set) or not is_covered(sets, set, unnamed, cases)
   }
 }
 

@@ -212,6 +212,7 @@ pub fn Union.trim<S: BoxLike>(
 ) -> Trimming<S.Member> {
   claim every index in retire { 0 <= index < @sets.size }  // Or else it doesn't return.
   claim exact.is_true_trimming(result, @sets)
+  claim exact.is_fair_retirement(result, retire, @sets)
 
   if retire.first_where(each => not (0 <= each < @sets.size)) is some(index) {
     panic("there's no set {index} to retire")
