@@ -1,7 +1,7 @@
 # Notes
 
 ## Open questions about the spec
-- Which goes, when sets that I name to retire rely on each other? The ticket deletes each named set that others cover, but deleting both of two equal sets would lose cases, and rule 8 outranks that. For now, named sets are tried from last to first in the union's list, as trimming tries the rest, and each has to be covered by sets that are still there. So given 0 to 19, 0 to 9 and 10 to 19, naming sets 0 and 1 retires set 1 and keeps set 0.
+- What if a named set is found to be needed, and then reaches the limit when it's trimmed with the rest? It used to be marked undecided, but that now says that no unnamed set was deleted on its account. So it's kept as needed, for the member that was found first.
 
 ## Rules that must always hold
 1. Every draw belongs to at least one of my sets.
@@ -17,10 +17,11 @@
 11. At any limit, a set that's inside a single other set is covered by one set alone, and one that's inside a single set of the other union never leaves a comparison undecided.
 12. Raising the limit never makes a decided verdict or comparison undecided, and one undecided set never hides a difference that another set shows.
 13. The same question always gets the same verdicts, trimming or comparison. Equal sets in the same order are the same question, however their pairs were written.
-14. A set that I name to retire is deleted if the sets still there cover it, even from inside it, unless the limit comes first. The sets that are left are trimmed as though the retired ones had never been listed.
+14. The sets that I name to retire are tried from last to first, and each is deleted if the sets still there cover it, even from inside it. At any limit, a named set that the unnamed ones cover is deleted or marked undecided. The sets that are left are trimmed as though the retired ones had never been listed.
 15. If I name no set, trimming answers exactly as it does without names.
 16. The order in which I name sets, and naming one twice, never change the answer.
 17. If a set was cut in two, again and again, into as many as 500 pieces, then retiring it, the verdicts on it and its pieces, and comparing it with them or two such splits with each other are decided in seconds at the default limit, in any order of variables, axes and sets.
+18. A named set that reaches the limit stays, marked undecided. An unnamed set is deleted only if it's covered without any such set, and one that stays only for that reason is marked undecided too.
 
 ## Other rules
 - A box with no sides has one point, the empty list.
@@ -31,5 +32,5 @@
 - A set that's covered only by several others together isn't reported as redundant. Its contribution is estimated as 0, and its verdict is "covered".
 - A verdict is also undecided if the set was found to be covered, but the limit came before the list of sets could be cut down. Trimming and comparing need no such list, so they may settle that set at the same limit.
 - Raising the limit may change which sets trimming deletes, and which member a comparison shows.
-- A named set that reaches the limit isn't retired. It's then trimmed with the rest, and gets the whole limit again. So the sets inside it are deleted, and it may be kept as needed and not as undecided.
+- A named set may be deleted on account of another named set that's undecided, since that one is still there.
 - A negative limit is the caller's mistake. It panics, or is refused at build time if the compiler can see it. Naming an index that no set has is one too, and panics.

@@ -129,22 +129,27 @@ fn main() {
   // These replacements miss 10, so the old rule has to stay.
   hasty = Union([Box([(0, 19)]), Box([(0, 9)]), Box([(11, 19)])])
   Console.print("with a gap, delete {hasty.trim(retire: [0]).deleted}")
+
+  // With a work limit of zero, it can't tell which of those it has, so all three rules stay.
+  Console.print("at the limit, delete {rules.trim(0, retire: [0]).deleted}")
 }
 ```
 ```text
 as usual, delete [1, 2]
 to retire rule 0, delete [0]
 with a gap, delete [1, 2]
+at the limit, delete []
 ```
 Trimming tries the named sets first, from last to first in the union, and deletes each that the others still there cover. So of two named sets that rely on each other, the later one goes. It then trims what's left as usual, as though the retired sets had never been listed. The answer's indexes are still those of the whole list.
-- A named set that can't go stays, and the sets inside it are deleted, so check that it's in `deleted`. Its member is one that no other *kept* set has. Its verdict has a case that all the other sets miss, if there is one.
+- A named set that's kept as **needed** has a case that the unnamed sets miss, so mend your rules. The sets inside it are deleted, so check that it's in `deleted`. Its member is one that no other *kept* set has. Its verdict has a case that all the other sets miss, if there is one.
+- A named set that's kept as **undecided** reached the limit, so raise that. No unnamed set is deleted on its account, and one that stays only for that reason is marked undecided too.
 - The indexes may come in any order, and may repeat. One that no set has is a mistake, and the call panics.
 
 ### The work limit
 Some unions are too hard to settle, so each of the three calls takes a limit, as in `rules.verdicts(1_000_000)`, `rules.trim(1000, retire: [0])` or `rules.compare(other, 0)`. A set that reaches it is undecided, and trimming keeps that set.
 - The limit is in steps, and never in time. A step compares one side of a box, or one fixed variable, with the part of a set that's being searched. The search gives up when it has to split that part again and has no steps left.
 - Each set gets the whole limit, so one hard set doesn't hide what another shows, and a call can take as many times the limit as there are sets. The default is `default_work_limit`, 100 million steps, which take about 0.3 s.
-- A named set that reaches the limit isn't retired. Any named set that stays is trimmed with the rest, and gets the whole limit again, so it can take twice as long. It may then be kept as needed, since the sets inside it are gone.
+- Retiring can search a set twice, with the whole limit each time. A named set that's needed is searched again when it's trimmed with the rest, and an unnamed one if its member turns out to be in an undecided named set.
 - There's no limit on a whole call. **Many overlapping rules on few variables can take minutes, and leave even an unrelated set undecided.** 500 rules that each fix 3 of 110 variables do both.
 - **Unused variables cost time beyond the limit,** since every search sets up each variable, and a step only counts the fixed ones. A million of them can turn a tenth of a second into a minute.
 - A set that's been cut in two, again and again, into as many as 500 pieces, is well within the default, however its variables, axes and pieces are ordered. That goes for retiring it, the verdicts on it and its pieces, and comparing it with them or with another such split.
@@ -211,7 +216,8 @@ These are proved for unions of the two built-in kinds, for every call that retur
 Each search's answer is checked on every call, and the first two rules rest on that. So a bug in the search could panic or leave a set undecided, but couldn't make them false. No proof says when a search gives up, or that it ever decides.
 - At any limit, a verdict or a comparison is true or undecided. A member that's shown is where it's said to be, and "covered" or "nothing" overlooks no case. A "covered" verdict names other sets in ascending order, and none of them could be left out.
 - Whichever sets you name, trimming lists each set once, as deleted or as kept, in ascending order. Deleting all that it lists as deleted loses no member. Each kept set is undecided, or has a member that no other kept set has.
-- Trimming deletes each named set that the unnamed sets cover, unless a search gives up. The answer may not show that one did, since that set can then be kept as needed. This is proved for the code that `trim` calls. That `trim` hands it your names is only tested.
+- At any limit, a named set that the unnamed sets cover is deleted or marked undecided. An unnamed set is only deleted if the kept sets cover it without any named set that's undecided.
+- Trimming marks no set undecided unless a search gives up.
 - The order of the names, and naming a set twice, never change a trimming.
 - Trimming gives no answer if you name an index that no set has. That's checked on every call.
 
@@ -225,7 +231,7 @@ Each search's answer is checked on every call, and the first two rules rest on t
 - The rules of the work limit: that a search gives up only at your limit, that a set inside a single other is settled at any limit, that raising the limit undoes no decision, and that an undecided set hides no difference.
 - That equal sets get the same answers. Tests shuffle and repeat the pairs of random unions.
 - The order in which trimming deletes, with or without names, and so that naming no set changes nothing. Tests compare it with a slow version that lists every case.
-- That the sets that are left after retiring are trimmed just as a union of them alone would be, and that a named set gets the whole limit.
+- That the sets that are left after retiring, apart from the undecided named ones, are trimmed just as a union of them alone would be. And that a named set gets the whole limit, and which sets are marked undecided when it reaches that.
 - Unions of your own kind of set, which run the same code as the built-in kinds.
 
 Nothing checks that a set of your own reports its true size, or draws uniformly. If it doesn't, the answers will be wrong.

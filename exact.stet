@@ -15,7 +15,8 @@ pub data Trimming<Member> { deleted: List<Int>, kept: List<Kept<Member>> }
 
 pub data Kept<Member> { set: Int, reason: Reason<Member> }
 
-// A set is kept for a member that no other kept set has, or because the limit came first.
+// A set is kept for a member that no other kept set has, or because the limit came first, for it or
+// for a named set that it may be replacing.
 pub type Reason<Member> = needed(Member) | undecided
 
 // What one union has that another lacks: this member at least, or nothing at all.
@@ -86,40 +87,88 @@ pub fn trim<S: BoxLike>(sets: [S], limit: WorkLimit, retire: [Int]) -> Trimming<
   claim is_true_trimming(result, sets)
   claim is_fair_retirement(result, retire, sets)
 
-  // Unless a search reaches the limit, no named set stays where the unnamed ones would do.
   claim if search never returned :undecided {
-    every each in result.kept { not is_replaced(each.set, retire, sets) }
+    every each in result.kept { each.reason is :needed(_) }
   }
 
   blocks = blocks_of(sets)
   all = indexes_below(sets.size)
-  retiring = thin_out(in_order(retire, sets.size), all, sets, blocks, limit)
-  outermost = not_redundant(retiring.left, sets)
-  trimmed = thin_out(outermost, outermost, sets, blocks, limit)
-  proof covers_in_turn(trimmed.left, outermost, retiring.left, sets)
-  proof covers_in_turn(trimmed.left, retiring.left, all, sets)
+  named = in_order(retire, sets.size)
+  retiring = thin_out(named, all, sets, blocks, limit)
   prove every index, point in retiring.gaps { not is_replaced(index, retire, sets) } by {
     is_not_replaced(S.member_for(point), index, retire, retiring.left, sets)
   }
 
-  prove every index in trimmed.left { retiring.left.has(index) and all.has(index) }
+  // A named set that reached the limit stays, and the rest are trimmed as though it had gone.
+  stalled = named.filter(set => retiring.left.has(set) and not retiring.gaps.has(set))
+  reliable = retiring.left.filter(set => not stalled.has(set))
+  outermost = not_redundant(reliable, sets)
+  trimmed = thin_out(outermost, outermost, sets, blocks, limit)
+  proof covers_in_turn(trimmed.left, outermost, reliable, sets)
+  prove every index in trimmed.left { retiring.gaps.has(index) or not retire.has(index) }
+
+  left = retiring.left.filter(set => stalled.has(set) or trimmed.left.has(set))
+  proof covers_with_more(left, retiring.left, trimmed.left, reliable, sets)
+  proof covers_in_turn(left, retiring.left, all, sets)
+
+  // A named set that was found to be needed still is, even if its second search reached the limit.
+  var thinned = Thinned { left, gaps: retiring.gaps }
+  thinned.add_gaps(trimmed, stalled, sets, blocks, limit)
+  prove every index in trimmed.left { reliable.has(index) and thinned.left.has(index) }
+  prove every index in all { retire.has(index) or reliable.has(index) }
+  prove if search never returned :undecided { stalled.is_empty() }
   prove if search never returned :undecided {
-    every index in trimmed.left { retiring.gaps.has(index) or not retire.has(index) }
+    every index in thinned.left { thinned.gaps.has(index) }
   }
 
-  trimming_of(trimmed, sets)
+  trimming = trimming_of(thinned, sets)
+  proof retires_fairly(trimming, thinned, trimmed.left, retire, sets)
+  trimming
+}
+
+// Adds the points that were found without the stalled sets. If one of those has a set's point, this
+// looks for another, and a set with none only stays because they may yet be retired.
+fn Thinned.add_gaps<S: BoxLike>(
+  edit self,
+  trimmed: Thinned,
+  stalled: [Int],
+  sets: [S],
+  blocks: [Block],
+  limit: WorkLimit,
+) {
+  proved require all_stand_for(blocks, sets) and @is_true(sets) and trimmed.is_true(sets)
+  proved require every index in @left { stalled.has(index) or trimmed.left.has(index) }
+  claim @is_true(sets) and @left == old @left
+  claim every index: Int {
+    if @gaps.has(index) { (old @gaps).has(index) or trimmed.left.has(index) }
+  }
+
+  claim every index: Int {
+    if (old @gaps).has(index) { @gaps.has(index) }
+  }
+
+  claim if stalled.is_empty() {
+    every index in trimmed.left {
+      if trimmed.gaps.has(index) { @gaps.has(index) }
+    }
+  }
+
+  for set in trimmed.left {
+    point = trimmed.gaps.get(set) else continue
+    if not stalled.any(other => blocks[other].has(point)) {
+      @gaps[set] = point
+    } else if not @gaps.has(set)
+        and search_set(set, all_but(@left, set), sets, blocks, limit) is :gap(further) {
+      @gaps[set] = further
+    }
+  }
 }
 
 // Words what's left as the answer. A set that has no point of its own is undecided.
 fn trimming_of<S: BoxLike>(thinned: Thinned, sets: [S]) -> Trimming<S.Member> {
-  proved require ascends(thinned.left) and every index in thinned.left { 0 <= index < sets.size }
+  proved require thinned.is_true(sets)
   proved require every index in 0..sets.size { is_covered(index, thinned.left, sets) }
-  proved require every index, point in thinned.gaps {
-    is_only_in(S.member_for(point), index, thinned.left, sets)
-  }
-
-  claim is_true_trimming(result, sets)
-  claim every each in result.kept { thinned.left.has(each.set) }
+  claim is_true_trimming(result, sets) and words(result, thinned)
 
   kept = thinned.left.map(set => match thinned.gaps.get(set) {
     some(point) => Kept<S.Member> { set, reason: :needed(S.member_at(point)) }
@@ -134,6 +183,12 @@ fn trimming_of<S: BoxLike>(thinned: Thinned, sets: [S]) -> Trimming<S.Member> {
 // The indexes of the sets that are left, and for each that was found to be needed, a point that
 // only it has. A set that was tried, and is left with no point, reached the limit.
 data Thinned { left: List<Int>, gaps: Map<Int, List<Int>> }
+
+spec fn Thinned.is_true<S: BoxLike>(self, sets: [S]) -> Bool {
+  ascends(@left)
+    and (every index in @left { 0 <= index < sets.size })
+    and every index, point in @gaps { is_only_in(S.member_for(point), index, @left, sets) }
+}
 
 // Tries sets from last to first, and deletes each that the others still there are found to cover.
 fn thin_out<S: BoxLike>(
@@ -354,12 +409,16 @@ spec fn has_true_reason<S: BoxLike>(each: Kept<S.Member>, kept: [Int], sets: [S]
 }
 
 spec fn is_only_in<S: BoxLike>(member: S.Member, index: Int, among: [Int], sets: [S]) -> Bool {
+  opaque
+
   is_in_set(member, sets, index)
     and every other in among { other == index or not is_in_set(member, sets, other) }
 }
 
 // Whether the sets at `by` together have every member of this one.
 spec fn is_covered<S: BoxLike>(index: Int, by: [Int], sets: [S]) -> Bool {
+  opaque
+
   every member: S.Member {
     if is_in_set(member, sets, index) {
       any other in by { is_in_set(member, sets, other) }
@@ -428,9 +487,51 @@ spec fn ascends(indexes: [Int]) -> Bool {
 // The rest only serve the proofs. A project that adds this package proves them with no saved proof
 // to help, so each step about members is a small lemma. test/prove_deps.sh checks that.
 
+// Whether a trimming keeps just the sets that are left, as needed if they have a point.
+spec fn words<Member>(trimming: Trimming<Member>, thinned: Thinned) -> Bool {
+  opaque
+
+  trimming.kept.size == thinned.left.size
+    and (every at, each in trimming.kept {
+      each.set == thinned.left[at] and (each.reason is :needed(_)) == thinned.gaps.has(each.set)
+    })
+}
+
 proof fn covers_in_turn<S: BoxLike>(first: [Int], second: [Int], third: [Int], sets: [S]) {
   require covers_all(first, second, sets) and covers_all(second, third, sets)
   claim covers_all(first, third, sets)
+}
+
+proof fn covers_with_more<S: BoxLike>(
+  left: [Int],
+  whole: [Int],
+  by: [Int],
+  part: [Int],
+  sets: [S],
+) {
+  require covers_all(by, part, sets) and every index in by { left.has(index) }
+  require every index in whole { part.has(index) or left.has(index) }
+  claim covers_all(left, whole, sets)
+}
+
+proof fn retires_fairly<S: BoxLike>(
+  trimming: Trimming<S.Member>,
+  thinned: Thinned,
+  reliable: [Int],
+  named: [Int],
+  sets: [S],
+) {
+  require words(trimming, thinned)
+  require every index in thinned.left {
+    if thinned.gaps.has(index) { not is_replaced(index, named, sets) }
+  }
+
+  require every index in reliable {
+    thinned.left.has(index) and (thinned.gaps.has(index) or not named.has(index))
+  }
+
+  require every index in trimming.deleted { named.has(index) or is_covered(index, reliable, sets) }
+  claim is_fair_retirement(trimming, named, sets)
 }
 
 proof fn nothing_is_lost<S: BoxLike>(kept: [Int], sets: [S]) {

@@ -290,7 +290,19 @@ fn trimmed_alone<S: BoxLike + Copy of Copy>(
   Trimming { deleted: indexes.filter(index => not kept.any(each => each.set == index)), kept }
 }
 
-// A named set has to go at just the limits where comparing it with the rest finds nothing.
+// What only this set has, as far as comparing it with the others can tell at this limit.
+fn lost_without<S: BoxLike + Copy>(
+  set: Int,
+  among: [Int],
+  sets: [S],
+  limit: WorkLimit,
+) -> Difference<S.Member> {
+  others = among.filter(index => index != set).map(index => sets[index])
+  Union([sets[set]]).compare(Union(others), limit).only_here
+}
+
+// A named set has to go at just the limits where comparing it with the rest finds nothing, and is
+// undecided at just those where that is. The other sets are trimmed without either kind.
 fn expect_right_retirements<S: BoxLike + Copy of Equal + Copy>(
   union: Union<S>,
   cases: [S.Member],
@@ -303,20 +315,38 @@ fn expect_right_retirements<S: BoxLike + Copy of Equal + Copy>(
   rng.shuffle(edit jumbled)
 
   for limit in rising_limits {
-    var left = copy indexes
+    var left = copy indexes, unsettled = List<Int>()
     for set in named.reversed() {
       others = left.filter(index => index != set)
-      lost = Union([sets[set]]).compare(Union(others.map(index => sets[index])), limit).only_here
+      lost = lost_without(set, left, sets, limit)
       if limit == default_work_limit {
         expect (lost is :nothing) == is_covered(sets, set, others, cases)
       }
 
       if lost is :nothing { left = others }
+      if lost is :undecided { unsettled.push(set) }
     }
 
     trimming = union.trim(limit, named)
-    expect trimming == trimmed_alone(sets, left, limit)
     expect trimming == union.trim(limit, jumbled)
+    alone = trimmed_alone(sets, left.filter(index => not unsettled.has(index)), limit)
+    kept = trimming.kept.map(each => each.set)
+    expect kept == (alone.kept.map(each => each.set) + unsettled).sorted()
+    expect trimming.deleted == indexes.filter(index => not kept.has(index))
+    expect undecided_in(trimming).filter(set => named.has(set)) == unsettled.reversed()
+
+    // A reason only changes if an undecided named set has its member, or the set itself is named.
+    for each in alone.kept {
+      match each.reason {
+        :needed(member) if unsettled.any(index => sets[index].has(member)) => {
+          is_needed = named.has(each.set) or lost_without(each.set, kept, sets, limit) is :member(_)
+          expect undecided_in(trimming).has(each.set) != is_needed
+        }
+        :undecided if named.has(each.set) => {}
+        else => expect trimming.kept.has(each)
+      }
+    }
+
     expect_harmless(sets, trimming, named, cases)
     expect limit < default_work_limit or undecided_in(trimming).is_empty()
   }
@@ -460,6 +490,15 @@ test "a named set that reaches the limit is undecided, and its replacements stay
 test "replacements with a gap stay too, until the limit lets the gap be found" {
   trimming = intervals([(0, 19), (0, 9), (11, 19)]).trim(0, retire: [0])
   expect trimming.deleted.is_empty() and undecided_in(trimming) == [0, 1, 2]
+}
+
+test "a set that overlaps an undecided named one is needed only for a member outside it" {
+  broad = PartialAssignment(31, [(30, false)])
+  hard = pigeonholes(5).map(set => PartialAssignment(31, set.fixed.map((at, value) => (at, value))))
+  union = Union([broad].list() + hard)
+  trimming = union.trim(30_000, retire: [0])
+  expect trimming.deleted.is_empty() and undecided_in(trimming) == [0]
+  expect trimming.kept[1..].all(each => each.reason is :needed(values) and values[30])
 }
 
 test "a named set that reaches the limit doesn't use up another's steps" {

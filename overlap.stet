@@ -202,9 +202,10 @@ pub fn Union.verdicts<S: BoxLike>(
 // and then, from last to first, each that the others still kept are found to cover.
 //
 // Before that, it tries the sets whose indexes are in `retire`, also from last to first, and
-// deletes each that the others cover, even from inside it. One that stays is trimmed with the rest,
-// and gets the whole limit again. The indexes may repeat and come in any order, but one that no set
-// has is a mistake, and panics.
+// deletes each that the others cover, even from inside it. One that's needed is trimmed with the
+// rest. One that reaches the limit is kept as undecided, and no unnamed set is deleted on its
+// account. The indexes may repeat and come in any order, but one that no set has is a mistake, and
+// panics.
 pub fn Union.trim<S: BoxLike>(
   self,
   limit: WorkLimit = default_work_limit,

@@ -124,7 +124,8 @@ fn check_too_hard() {
 fn check_too_hard_to_retire() {
   union = Union(pigeonholes().sets + [PartialAssignment(156, [])])
   trimming = in_time("pigeonholes, retiring their union", () => union.trim(retire: [949]))
-  check("a set that's too hard to retire is trimmed as usual", trimming == union.trim())
+  check("a set that's too hard to retire keeps its replacements", trimming.deleted.is_empty())
+  check("it and they are undecided", trimming.kept.all(each => each.reason is :undecided))
 }
 
 // Each point takes a split of its own, one inside another.
