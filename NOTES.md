@@ -22,6 +22,7 @@
 16. The order in which I name sets, and naming one twice, never change the answer.
 17. If a set was cut in two, again and again, into as many as 500 pieces, then retiring it, the verdicts on it and its pieces, and comparing it with them or two such splits with each other are decided in seconds at the default limit, in any order of variables, axes and sets.
 18. A named set that reaches the limit stays, marked undecided. An unnamed set is deleted only if it's covered without any such set, and one that stays only for that reason is marked undecided too.
+19. An estimate on built-in sets takes about as long wherever a condition that they share is numbered or written.
 
 ## Other rules
 - A box with no sides has one point, the empty list.

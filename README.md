@@ -189,7 +189,7 @@ fn main() {
 ```
 
 ## Speed
-bench/main.stet times 500 sets of 1,000 variables or 30 axes, at the default accuracy, on one core. A draw takes 1 to 70 µs, and finding redundant sets about 1 ms. The size usually takes under half a second, but 7 to 12 s when nearly every case is covered many times over. All 500 contributions take up to 5 s. Each trial draws a whole member, so longer ones cost more: with 10,000 variables, a heavily covered size takes about 45 s.
+bench/main.stet times 500 sets of 1,000 variables or 30 axes, at the default accuracy, on one core. A draw takes 1 to 70 µs, and finding redundant sets about 1 ms. The size usually takes under half a second, but 6 to 12 s when nearly every case is covered many times over. All 500 contributions take up to 5 s. It doesn't matter where a condition that the rules share is written or numbered, since an estimate learns which sides or variables tell built-in sets apart. A draw, or a set of your own that wraps a built-in one, tests them in the order that they were written. Each trial draws a whole member, so longer ones cost more: with 10,000 variables, a heavily covered size takes about 45 s.
 
 test/exact_full_size.stet times the exact answers at the default limit. All the verdicts on 500 firewall rules of four axes take 2 to 300 ms, and on 500 assignments that fix 3 of 1,000 variables, about 0.1 s. Trimming takes about as long, or less, and up to twice that if every set is named to retire. Sets that all overlap cost more as they grow in number: 3,000 assignments that fix 3 of 10,000 variables take about 20 s. On a set that's split into 500 pieces, each call takes under half a second, but comparing two priority lists of 500 rules on different variables takes about 4 s.
 
@@ -225,6 +225,7 @@ Each search's answer is checked on every call, and the first two rules rest on t
 - That draws are uniform, which takes the fair method, and also fair tickets and a fair draw from each set. Tests count the bits of long tickets and members, and the draws from small unions and from 300 huge sets, with light and with heavy overlap.
 - That the truth is in an estimate's range as often as you asked. The ranges come from the Chernoff bound, in floating point. An estimate runs its trials in rounds, which share the risk. Tests compare them with exact binomial chances, and work the risk back out of the ranges that are returned, for risks down to 1e-30.
 - That the trials add up to an estimate of the right number, and that a contribution counts the members that no other set has. Tests compare estimates with unions that are listed in full, and with 300 huge sets whose answers are known.
+- That a shared condition costs about the same wherever it is. test/shared_conditions.stet times it in several places.
 - That a printed range holds the real one. The proofs are about an estimate's fields, and not its text.
 - That on average a draw takes no more membership tests than there are sets, however they overlap, apart from checking what was drawn.
 - That an exact answer is ever decided, and that the search's own check never panics. Tests compare verdicts, trimmings and comparisons with small unions that are listed in full, and time 500 sets at the default limit, including splits of several shapes.
@@ -232,6 +233,6 @@ Each search's answer is checked on every call, and the first two rules rest on t
 - That equal sets get the same answers. Tests shuffle and repeat the pairs of random unions.
 - The order in which trimming deletes, with or without names, and so that naming no set changes nothing. Tests compare it with a slow version that lists every case.
 - That the sets that are left after retiring, apart from the undecided named ones, are trimmed just as a union of them alone would be. And that a named set gets the whole limit, and which sets are marked undecided when it reaches that.
-- Unions of your own kind of set, which run the same code as the built-in kinds.
+- Unions of your own kind of set, which run the same code as the built-in kinds, but for the order in which a set's conditions are tested.
 
 Nothing checks that a set of your own reports its true size, or draws uniformly. If it doesn't, the answers will be wrong.

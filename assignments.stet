@@ -6,6 +6,7 @@ import big { Nat }
 import random { Rng }
 import ./blocks { Block, BoxLike }
 import ./boxes { Side }
+import ./clues { meets_all }
 import ./overlap { Drawable, Nestable }
 
 // The variables are numbered from 0. A member has a Bool for each of them, so two sets with
@@ -48,6 +49,10 @@ pub fn PartialAssignment.new(variable_count: Size, pairs: [(Int, Bool)]) -> Part
   PartialAssignment { variable_count, fixed }
 }
 
+// Whether one variable agrees is a coin flip that the processor can't predict, so this many are
+// tested between branches.
+const batch = 6
+
 pub PartialAssignment is Drawable {
   Member = List<Bool>
 
@@ -70,16 +75,24 @@ pub PartialAssignment is Drawable {
 
     if values.size != @variable_count { return false }
 
-    // Whether one variable agrees is a coin flip that the processor can't predict, so several are
-    // tested between branches.
     var agrees = true, tested = 0
     for variable, value in @fixed {
       agrees &= values[variable] == value
       tested += 1
-      if tested % 6 == 0 and not agrees { return false }
+      if tested % batch == 0 and not agrees { return false }
     }
 
     agrees
+  }
+
+  fn has_given_clues(self, values: List<Bool>, edit clues: List<Int>) -> Bool {
+    values.size == @variable_count
+      and meets_all(
+        @fixed.size,
+        edit clues,
+        batch,
+        at => values[@fixed.key_at(at)] == @fixed.value_at(at),
+      )
   }
 }
 

@@ -5,6 +5,7 @@ pub module
 import big { Nat }
 import random { Rng }
 import ./blocks { Block, BoxLike }
+import ./clues { meets_all }
 import ./overlap { Drawable, Nestable }
 
 // The whole numbers from low to high, including both.
@@ -67,6 +68,11 @@ pub Box is Drawable {
     }
 
     true
+  }
+
+  fn has_given_clues(self, point: List<Int>, edit clues: List<Int>) -> Bool {
+    point.size == @sides.size
+      and meets_all(@sides.size, edit clues, 1, axis => @sides[axis].has(point[axis]))
   }
 }
 

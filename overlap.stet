@@ -63,6 +63,13 @@ pub trait Drawable: Owned {
 
   // Returns whether this is a member. It's also asked about the members of the other sets.
   has(self, member: Self.Member) -> Bool
+
+  // A set of your own leaves this out. It's how the built-in kinds speed up over an estimate.
+  has_given_clues(self, member: Self.Member, edit _clues: List<Int>) -> Bool {
+    claim result == @has(member)
+
+    @has(member)
+  }
 }
 
 // A kind of set that can tell when one contains another, as the built-in ones can. It's only needed
@@ -108,10 +115,11 @@ pub fn Union.draw(self, edit rng: Rng) -> S.Member? {
     any set in @sets { set.has(member) }
   }
 
+  var no_clues = List<List<Int>>()  // One draw asks too little of each set to learn from.
   loop {
     rank = try @ranking.pick_from(0, edit rng)
     member = @draw_from(@ranking.order[rank], edit rng)
-    if @is_credited_to(rank, member) { return member }
+    if @is_credited_to(rank, member, edit no_clues) { return member }
   }
 }
 
@@ -127,6 +135,7 @@ pub fn Union.estimate_size(self, edit rng: Rng, accuracy: Accuracy = Accuracy {}
 
   error = accuracy.error else default_size_error
   largest = @ranking.order.first() else return Estimate.exactly(Nat.zero())
+  var clues = List.filled(@sets.size, List<Int>())
 
   // All of the largest set is credited to it, so only the others are sampled. That keeps the
   // estimate between the largest size and the sum, with no clamping to bias it.
@@ -136,7 +145,7 @@ pub fn Union.estimate_size(self, edit rng: Rng, accuracy: Accuracy = Accuracy {}
     accuracy.risk,
     () => {
       rank = @ranking.pick_from(1, edit rng) else panic("a trial needs a candidate")
-      @is_credited_to(rank, @draw_from(@ranking.order[rank], edit rng))
+      @is_credited_to(rank, @draw_from(@ranking.order[rank], edit rng), edit clues)
     },
     estimate => estimate.is_within(error, estimate.low),
   )
@@ -161,7 +170,7 @@ pub fn Union.estimate_contributions(
   }
 
   error = accuracy.error else default_contribution_error
-  var contributions = List<Estimate>()
+  var contributions = List<Estimate>(), clues = List.filled(@sets.size, List<Int>())
 
   // Picking by size would never reach a small set, so each is sampled in turn.
   for index, size in @ranking.sizes {
@@ -170,7 +179,7 @@ pub fn Union.estimate_contributions(
         Nat.zero(),
         size,
         accuracy.risk,
-        () => @is_only_in(index, @draw_from(index, edit rng)),
+        () => @is_only_in(index, @draw_from(index, edit rng), edit clues),
         estimate => estimate.is_within(error, size),
       )
     )
@@ -250,21 +259,35 @@ internal fn Union.draw_from(self, index: Int, edit rng: Rng) -> S.Member {
 }
 
 // Whether a member of the set at this rank is in none of the sets that are ranked before it.
-fn Union.is_credited_to(self, rank: Int, member: S.Member) -> Bool {
+fn Union.is_credited_to(self, rank: Int, member: S.Member, edit clues: [List<Int>]) -> Bool {
   proved require 0 <= rank < @sets.size and @sets[@ranking.order[rank]].has(member)
   claim result == (@credited_rank(member) == rank)
 
   // The nearest ranks are asked first, so a search ends at the member's previous set, and the
   // searches from all of its sets never overlap. From the front, each would repeat the same misses.
-  @ranking.order[..rank].find_last_where(index => @sets[index].has(member)) is none
+  for earlier in reverse 0..rank {
+    invariant every asked in earlier..rank { not @sets[@ranking.order[asked]].has(member) }
+
+    if @is_in(@ranking.order[earlier], member, edit clues) { return false }
+  }
+
+  true
 }
 
 // Whether a member of the set at this index is in no other set. The largest are the likeliest to
 // have it, so they're asked first.
-fn Union.is_only_in(self, index: Int, member: S.Member) -> Bool {
+fn Union.is_only_in(self, index: Int, member: S.Member, edit clues: [List<Int>]) -> Bool {
   claim result == every other, set in @sets { other == index or not set.has(member) }
 
-  not @ranking.order.any(other => other != index and @sets[other].has(member))
+  not @ranking.order.any(other => other != index and @is_in(other, member, edit clues))
+}
+
+// Asks the set at this index, with its clues if any are being kept.
+inline fn Union.is_in(self, index: Int, member: S.Member, edit clues: [List<Int>]) -> Bool {
+  claim result == @sets[index].has(member)
+
+  if clues.is_empty() { return @sets[index].has(member) }
+  @sets[index].has_given_clues(member, edit clues[index])
 }
 
 // The one rank from which a member's draw is accepted, however many sets have it.

@@ -51,9 +51,11 @@ test "there's a draw unless every set is empty, and it's in a set" (
 
 test "each member is credited to exactly one of its sets" (sets: List<Set<Small>>) {
   union = union_of(listed(sets))
-  var credited = List<Int>()
+  var credited = List<Int>(), no_clues = List<List<Int>>()
   for rank, index in union.ranking.order {
-    credited.append(union.sets[index].members.filter(member => union.is_credited_to(rank, member)))
+    credited.append(
+      union.sets[index].members.filter(member => union.is_credited_to(rank, member, edit no_clues))
+    )
   }
 
   expect credited.sorted() == all_members(listed(sets)).keys().sorted()
@@ -243,12 +245,48 @@ test "however the sets overlap, all of a member's tries take at most one questio
   member: Small,
 ) with Questions = Listener {} {
   union = Union(ends.map(((a, b)) => Watched { low: min(a, b), high: max(a, b) }))
+  var clues = List.filled(ends.size, List<Int>())
   for rank, index in union.ranking.order {
     set = union.sets[index]
-    if set.low <= member <= set.high { _ = union.is_credited_to(rank, member) }
+    if set.low <= member <= set.high { _ = union.is_credited_to(rank, member, edit clues) }
   }
 
   expect Questions.ask.calls.size <= union.sets.size
+}
+
+// A built-in set as a set of the caller's own, which is asked without any clues.
+data Plainly<S: Drawable> { set: S }
+
+Plainly<S: Drawable> is Drawable {
+  Member = S.Member
+
+  fn size(self) -> Nat { @set.size() }
+  fn draw(self, edit rng: Rng) -> S.Member { @set.draw(edit rng) }
+  fn has(self, member: S.Member) -> Bool { @set.has(member) }
+}
+
+fn expect_plain_estimates<S: Drawable + Copy>(sets: List<S>, seed: Int) {
+  (union, plain) = (Union(sets), Union(sets.map(set => Plainly { set })))
+  var rng = random.new(seed), twin = random.new(seed)
+  accuracy = Accuracy { error: 0.3 }
+  expect union.estimate_size(edit rng, accuracy) == plain.estimate_size(edit twin, accuracy)
+  expect union.estimate_contributions(edit rng, accuracy)
+    == plain.estimate_contributions(edit twin, accuracy)
+}
+
+test "clues never change the estimates for a seed" (seed: Int) {
+  var rng = random.new(seed)
+  boxes = List.filled_by(5, _ => {
+    Box(List.filled_by(rng.between(3, 4), _ => (rng.below(3), rng.between(5, 7))))
+  })
+
+  assignments = List.filled_by(5, _ => {
+    variables = rng.sample(List.filled_by(12, variable => variable), rng.below(12))
+    PartialAssignment(rng.between(12, 13), variables.map(variable => (variable, rng.chance(0.9))))
+  })
+
+  expect_plain_estimates(boxes, seed)
+  expect_plain_estimates(assignments, seed)
 }
 
 test "the last of 600 sets gets the right contribution, as the first does" {
