@@ -104,11 +104,11 @@ rule 0 is covered by [2, 3]
 rule 1 alone has [150, 0]
 rule 2 is covered by [0, 1]
 rule 3 is covered by [0]
-rule 4 alone has [100, 1024]
+rule 4 alone has [0, 1024]
 delete [2, 3]
 keep 0 for [0, 0]
 keep 1 for [100, 0]
-keep 4 for [100, 1024]
+keep 4 for [0, 1024]
 lost at least [199, 1024], and gained nothing
 ```
 Trimming first deletes the sets that `redundant_sets` reports. Then it goes through the rest from last to first, and deletes each that the others still kept cover. So list first the rules that you'd rather keep.
