@@ -151,7 +151,7 @@ Some unions are too hard to settle, so each of the three calls takes a limit, as
 - Each set gets the whole limit, so one hard set doesn't hide what another shows, and a call can take as many times the limit as there are sets. The default is `default_work_limit`, 100 million steps, which take about 0.3 s.
 - Retiring can search a set twice, with the whole limit each time. A named set that's needed is searched again when it's trimmed with the rest, and an unnamed one if its member turns out to be in an undecided named set.
 - There's no limit on a whole call. **Many overlapping rules on few variables can take minutes, and leave even an unrelated set undecided.** 500 rules that each fix 3 of 110 variables do both.
-- **Unused variables cost time beyond the limit,** since every search sets up each variable, and a step only counts the fixed ones. A million of them can turn a tenth of a second into a minute.
+- **Unused variables cost time beyond the limit,** since every search sets up each variable, and a step only counts the fixed ones. A million of them can turn a tenth of a second into 20 s.
 - A set that's been cut in two, again and again, into as many as 500 pieces, is well within the default, however its variables, axes and pieces are ordered. That goes for retiring it, the verdicts on it and its pieces, and comparing it with them or with another such split.
 - Zero is allowed. At any limit, a set that's inside a single other set is covered by one set alone, and a set that's inside a single set of the other union doesn't leave a comparison undecided.
 - Raising the limit never makes a decided verdict or comparison undecided. `Int.max_value()` is as good as no limit.

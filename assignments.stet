@@ -86,6 +86,8 @@ pub PartialAssignment is Drawable {
   }
 
   fn has_given_clues(self, values: List<Bool>, edit clues: List<Int>) -> Bool {
+    claim result == @covers(values)
+
     values.size == @variable_count
       and meets_all(
         @fixed.size,

@@ -71,6 +71,8 @@ pub Box is Drawable {
   }
 
   fn has_given_clues(self, point: List<Int>, edit clues: List<Int>) -> Bool {
+    claim result == @covers(point)
+
     point.size == @sides.size
       and meets_all(@sides.size, edit clues, 1, axis => @sides[axis].has(point[axis]))
   }

@@ -65,11 +65,7 @@ pub trait Drawable: Owned {
   has(self, member: Self.Member) -> Bool
 
   // A set of your own leaves this out. It's how the built-in kinds speed up over an estimate.
-  has_given_clues(self, member: Self.Member, edit _clues: List<Int>) -> Bool {
-    claim result == @has(member)
-
-    @has(member)
-  }
+  has_given_clues(self, member: Self.Member, edit _clues: List<Int>) -> Bool { @has(member) }
 }
 
 // A kind of set that can tell when one contains another, as the built-in ones can. It's only needed
