@@ -105,6 +105,8 @@ pub fn trim<S: BoxLike>(sets: [S], limit: WorkLimit, retire: [Int]) -> Trimming<
   outermost = not_redundant(reliable, sets)
   trimmed = thin_out(outermost, outermost, sets, blocks, limit)
   proof covers_in_turn(trimmed.left, outermost, reliable, sets)
+  prove every index in 0..sets.size { retire.has(index) or reliable.has(index) }
+  prove every index in 0..sets.size { retire.has(index) or is_covered(index, trimmed.left, sets) }
   prove every index in trimmed.left { retiring.gaps.has(index) or not retire.has(index) }
 
   left = retiring.left.filter(set => stalled.has(set) or trimmed.left.has(set))
@@ -115,7 +117,6 @@ pub fn trim<S: BoxLike>(sets: [S], limit: WorkLimit, retire: [Int]) -> Trimming<
   var thinned = Thinned { left, gaps: retiring.gaps }
   thinned.add_gaps(trimmed, stalled, sets, blocks, limit)
   prove every index in trimmed.left { reliable.has(index) and thinned.left.has(index) }
-  prove every index in all { retire.has(index) or reliable.has(index) }
   prove if search never returned :undecided { stalled.is_empty() }
   prove if search never returned :undecided {
     every index in thinned.left { thinned.gaps.has(index) }
@@ -355,6 +356,8 @@ pub spec fn is_true_verdict<S: BoxLike>(verdict: Verdict<S.Member>, sets: [S], i
 }
 
 pub spec fn is_true_trimming<S: BoxLike>(trimming: Trimming<S.Member>, sets: [S]) -> Bool {
+  opaque
+
   kept = trimming.kept.map(each => each.set)
   ascends(kept)
     and ascends(trimming.deleted)
@@ -521,7 +524,7 @@ proof fn retires_fairly<S: BoxLike>(
   named: [Int],
   sets: [S],
 ) {
-  require words(trimming, thinned)
+  require is_true_trimming(trimming, sets) and words(trimming, thinned)
   require every index in thinned.left {
     if thinned.gaps.has(index) { not is_replaced(index, named, sets) }
   }
@@ -530,7 +533,7 @@ proof fn retires_fairly<S: BoxLike>(
     thinned.left.has(index) and (thinned.gaps.has(index) or not named.has(index))
   }
 
-  require every index in trimming.deleted { named.has(index) or is_covered(index, reliable, sets) }
+  require every index in 0..sets.size { named.has(index) or is_covered(index, reliable, sets) }
   claim is_fair_retirement(trimming, named, sets)
 }
 

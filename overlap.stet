@@ -275,7 +275,15 @@ fn Union.is_credited_to(self, rank: Int, member: S.Member, edit clues: [List<Int
 fn Union.is_only_in(self, index: Int, member: S.Member, edit clues: [List<Int>]) -> Bool {
   claim result == every other, set in @sets { other == index or not set.has(member) }
 
-  not @ranking.order.any(other => other != index and @is_in(other, member, edit clues))
+  for rank, other in @ranking.order {
+    invariant every asked in @ranking.order[..rank] {
+      asked == index or not @sets[asked].has(member)
+    }
+
+    if other != index and @is_in(other, member, edit clues) { return false }
+  }
+
+  true
 }
 
 // Asks the set at this index, with its clues if any are being kept.
