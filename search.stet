@@ -156,7 +156,11 @@ fn Trail.survey(edit self, blocks: [Block], edit steps_left: Int) -> Survey {
     }
 
     count = cuts.low + cuts.high
-    if count == 0 { return :inside(index) }
+    if count == 0 {
+      steps_left -= blocks[index].sides.size  // Its cover is about to be compared with another.
+      return :inside(index)
+    }
+
     if count < fewest { (simplest, fewest) = (index, count) }
     if count < fewest_at_corner and cuts.low == 0 { (at_corner, fewest_at_corner) = (index, count) }
     at += 1
@@ -176,6 +180,7 @@ fn Trail.choose_cut(
   // One cut leaves no choice, so that's always worth making. And every block cuts the axis that a
   // seam is on, so only the simplest one's axes need to be tried.
   cuts = @cuts[crossing.simplest]
+  steps_left -= blocks[crossing.simplest].sides.size
   for axis, side in blocks[crossing.simplest].sides {
     if @region[axis].is_inside(side) { continue }
     if cuts.low + cuts.high == 1 { return (axis, side) }
@@ -185,6 +190,7 @@ fn Trail.choose_cut(
   // Otherwise, only a block that has the corner is in the way of a gap. Step past whichever of its
   // ends goes through the fewest others.
   var best: (Int, Side)? = none, fewest = Int.max_value()
+  steps_left -= blocks[crossing.at_corner].sides.size
   for axis, side in blocks[crossing.at_corner].sides {
     if @region[axis].is_inside(side) { continue }
     steps_left -= @live_count

@@ -128,6 +128,18 @@ fn check_too_hard_to_retire() {
   check("it and they are undecided", trimming.kept.all(each => each.reason is :undecided))
 }
 
+// Long sets make each split slower, so the limit has to allow fewer splits, even when it's doubled.
+fn check_too_hard_and_long() {
+  common = List.filled_by(5000, at => (156 + at, true))
+  hard = Union(pigeonholes().sets.map(set => {
+    PartialAssignment(5156, set.fixed.map((variable, value) => (variable, value)) + common[..])
+  }))
+
+  whole = Union([PartialAssignment(5156, common)])
+  comparison = in_time("long pigeonholes, comparing", () => whole.compare(hard, 200_000_000))
+  check("the long pigeonholes lack no member", comparison.only_here is not :member(_))
+}
+
 // Each point takes a split of its own, one inside another.
 fn check_deep_search() {
   points = Union(List.filled_by(50_000, at => Box([(at, at)])))
@@ -242,6 +254,7 @@ fn main() {
   check_clean_up("pigeonholes", pigeonholes(), edit rng)
   check_too_hard()
   check_too_hard_to_retire()
+  check_too_hard_and_long()
   check_deep_search()
   for growth in Growth.all { check_splits(growth, edit rng) }
 }
