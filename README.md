@@ -191,7 +191,7 @@ fn main() {
 ## Speed
 bench/main.stet times 500 sets of 1,000 variables or 30 axes, at the default accuracy, on one core. A draw takes 1 to 70 µs, and finding redundant sets about 1 ms. The size usually takes under half a second, but 6 to 12 s when nearly every case is covered many times over. All 500 contributions take up to 5 s. It doesn't matter where a condition that the rules share is written or numbered, since an estimate learns which sides or variables tell built-in sets apart. A draw, or a set of your own that wraps a built-in one, tests them in the order that they were written. Each trial draws a whole member, so longer ones cost more: with 10,000 variables, a heavily covered size takes about 45 s.
 
-test/exact_full_size.stet times the exact answers at the default limit. All the verdicts on 500 firewall rules of four axes take 2 to 300 ms, and on 500 assignments that fix 3 of 1,000 variables, about 0.1 s. Trimming takes about as long, or less, and up to twice that if every set is named to retire. Sets that all overlap cost more as they grow in number: 3,000 assignments that fix 3 of 10,000 variables take about 20 s. On a set that's split into 500 pieces, each call takes under half a second, but comparing two priority lists of 500 rules on different variables takes about 4 s.
+test/exact_full_size.stet times the exact answers at the default limit. All the verdicts on 500 firewall rules of four axes take 2 to 300 ms, and on 500 assignments that fix 3 of 1,000 variables, about 0.1 s. Trimming takes about as long, or less, and up to twice that if every set is named to retire. Sets that all overlap cost more as they grow in number: 3,000 assignments that fix 3 of 10,000 variables take about 20 s. On a set of up to 30 axes or 1,000 variables that's split into 500 pieces, each call usually takes under half a second. Comparing two splits is slower if the pieces are long: about 4 s for priority lists of 500 rules on different variables, and 6 to 12 s for boxes of 1,000 axes.
 
 ## What's proved
 These are proved for unions of the two built-in kinds, for every call that returns. Proofs don't cover chances, or that a call finishes. To recheck them in your own project, run `stet prove deps`.
