@@ -679,3 +679,50 @@ test "two trees on different variables are compared, however those are numbered"
   expect comparison.only_here is :member(values)
     and [127, 129, 133, 141, 157, 189, 253].all(variable => values[numbers[variable]])
 }
+
+test "each set that's compared gets the whole limit" {
+  here = each(intervals([(0, 9), (0, 9), (0, 9), (0, 19)]), intervals([(0, 19)]))
+  there = intervals([(0, 9), (10, 19)])
+  expect here.compare(there, 7) == Comparison { only_here: :nothing, only_there: :nothing }
+  expect here.compare(there, 6) == Comparison { only_here: :undecided, only_there: :nothing }
+}
+
+test "a named set that's needed stays needed, though its second search reaches the limit" {
+  union = Union([
+    Box([(3, 4), (1, 4)]),
+    Box([(3, 3), (1, 4)]),
+    Box([(1, 4), (3, 6)]),
+    Box([(1, 3), (1, 4)]),
+    Box([(0, 2), (2, 4)]),
+  ])
+
+  (unnamed, named) = (union.trim(15), union.trim(15, retire: [0]))
+  expect unnamed.deleted == [1] and named.deleted == [1]
+  expect unnamed.kept.map(each => each.reason)
+    == [:undecided, :needed([1, 5]), :needed([1, 1]), :needed([0, 2])]
+  expect named.kept.map(each => each.reason)
+    == [:needed([4, 1]), :needed([1, 5]), :needed([1, 1]), :needed([0, 2])]
+}
+
+test "a named set can be retired on account of another that's undecided" {
+  union = intervals([(0, 19), (0, 9), (10, 19), (5, 14)])
+  hurried = union.trim(0, retire: [0, 3])
+  expect hurried.deleted == [3] and undecided_in(hurried) == [0, 1, 2]
+  expect union.trim(retire: [0, 3]) == Trimming {
+    deleted: [0, 3],
+    kept: [Kept { set: 1, reason: :needed([0]) }, Kept { set: 2, reason: :needed([10]) }],
+  }
+}
+
+test "a square is compared with its pieces in few steps, by splitting at their seams" {
+  pieces = Union([
+    Box([(1, 3), (0, 8)]),
+    Box([(4, 9), (1, 9)]),
+    Box([(0, 3), (9, 9)]),
+    Box([(0, 0), (0, 8)]),
+    Box([(4, 9), (0, 0)]),
+  ])
+
+  expect Union([Box([(0, 9), (0, 9)])]).compare(pieces, 100)
+    == Comparison { only_here: :nothing, only_there: :nothing }
+}

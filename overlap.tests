@@ -93,6 +93,10 @@ test "overlapping boxes are drawn uniformly" {
   expect is_uniform(frequencies(drawn(union, 15_000)), 15)
 }
 
+test "a seed always gives the same draws" {
+  expect drawn(Union([Box([(0, 9)]), Box([(5, 14)])]), 6) == [[5], [6], [8], [9], [8], [4]]
+}
+
 test "boxes of different dimensions share no points" {
   union = Union([Box([(0, 1)]), Box([(0, 1), (0, 1)])])
   expect is_uniform(frequencies(drawn(union, 6000)), 6)
@@ -289,6 +293,47 @@ test "clues never change the estimates for a seed" (seed: Int) {
   expect_plain_estimates(assignments, seed)
 }
 
+// A set of the caller's own that mixes the built-in kinds.
+type Mixed = box(Box) | assignment(PartialAssignment)
+type MixedMember = point(List<Int>) | values(List<Bool>)
+
+Mixed is Drawable {
+  Member = MixedMember
+
+  fn size(self) -> Nat {
+    match self {
+      :box(box) => box.size()
+      :assignment(set) => set.size()
+    }
+  }
+
+  fn draw(self, edit rng: Rng) -> MixedMember {
+    match self {
+      :box(box) => :point(box.draw(edit rng))
+      :assignment(set) => :values(set.draw(edit rng))
+    }
+  }
+
+  fn has(self, member: MixedMember) -> Bool {
+    match self {
+      :box(box) => member is :point(point) and box.has(point)
+      :assignment(set) => member is :values(values) and set.has(values)
+    }
+  }
+}
+
+test "a variant can mix the kinds of set in one union" {
+  union = Union([
+    Mixed.box(Box([(0, 9)])),
+    Mixed.box(Box([(5, 14)])),
+    Mixed.assignment(PartialAssignment(3, [(0, true)])),
+  ])
+
+  var rng = random.new(1)
+  expect union.estimate_size(edit rng).value == nat(19)
+  expect union.estimate_contributions(edit rng).map(estimate => int(estimate.value)) == [5, 5, 4]
+}
+
 test "the last of 600 sets gets the right contribution, as the first does" {
   // Of every three sets, the first two are equal and the third is apart.
   union = union_of(List.filled_by(600, index => [if index % 3 == 1 { index - 1 } else { index }]))
@@ -368,6 +413,26 @@ test "a set that's only covered by several together isn't reported" {
 test "sets of different dimensions aren't inside each other" {
   expect Union([Box([(1, 2)]), Box([(1, 2), (1, 2)])]).redundant_sets().is_empty()
   expect Union([PartialAssignment(2, []), PartialAssignment(3, [])]).redundant_sets().is_empty()
+}
+
+// The multiples of a step from 0 to 59. The step has to divide 60.
+data Multiples { step: Size }
+
+Multiples is Drawable {
+  Member = Int
+
+  fn size(self) -> Nat { nat(60 / @step) }
+  fn draw(self, edit rng: Rng) -> Int { rng.below(60 / @step) * @step }
+  fn has(self, member: Int) -> Bool { 0 <= member < 60 and member % @step == 0 }
+}
+
+Multiples is Nestable {
+  fn is_inside(self, other: Multiples) -> Bool { @step % other.step == 0 }
+}
+
+test "a set of the caller's own is reported if it can tell when it's inside another" {
+  union = Union([12, 6, 10, 6, 30].map(step => Multiples { step }))
+  expect union.redundant_sets().map(found => (found.set, found.inside)) == [(0, 1), (3, 1), (4, 1)]
 }
 
 // Checks a report against the sets' members, which are listed in full.
