@@ -4,7 +4,9 @@ import tasks
 import ./assignments { PartialAssignment }
 import ./boxes { Box }
 import ./helpers { Few, assignment_of, box_of, pigeonholes }
-import ./overlap { Union, default_work_limit }
+import ./exact/comparing { Comparison, Difference }
+import ./exact/trimming { Kept, Trimming }
+import ./overlap { BoxLike, Union, Verdict, WorkLimit, default_work_limit }
 
 fn intervals(ranges: [(Int, Int)]) -> Union<Box> { Union(ranges.map(range => Box([range]))) }
 

@@ -7,7 +7,10 @@ import big { Nat }
 import random { Rng }
 import ./blocks
 import ./estimates { estimate_count }
-import ./exact
+import ./exact/comparing
+import ./exact/searcher
+import ./exact/trimming
+import ./exact/verdicts
 import ./nesting
 import ./ranking { Ranking }
 
@@ -29,27 +32,27 @@ pub type Redundancy = nesting.Redundancy
 
 // How many steps an exact answer may spend on each set, which can be zero. A step compares one side
 // of a box, or one fixed variable, with the part of the set that's being searched.
-pub type WorkLimit = exact.WorkLimit
+pub type WorkLimit = searcher.WorkLimit
 
 pub const default_work_limit: WorkLimit = 100_000_000
 
 // Whether a set can go: `needed(member)`, `covered(indexes)` or `undecided`.
-pub type Verdict<Member> = exact.Verdict<Member>
+pub type Verdict<Member> = verdicts.Verdict<Member>
 
 // The indexes of the sets that can be `deleted` together, and the sets that are `kept`, in order.
-pub type Trimming<Member> = exact.Trimming<Member>
+pub type Trimming<Member> = trimming.Trimming<Member>
 
 // The index of a `set` that trimming keeps, and the `reason`.
-pub type Kept<Member> = exact.Kept<Member>
+pub type Kept<Member> = trimming.Kept<Member>
 
 // Why a set is kept: `needed(member)`, which no other kept set has, or `undecided`.
-pub type Reason<Member> = exact.Reason<Member>
+pub type Reason<Member> = trimming.Reason<Member>
 
 // What one union has that another lacks: `member(m)`, `nothing` or `undecided`.
-pub type Difference<Member> = exact.Difference<Member>
+pub type Difference<Member> = comparing.Difference<Member>
 
 // A Difference for each direction: `only_here` and `only_there`.
-pub type Comparison<Member> = exact.Comparison<Member>
+pub type Comparison<Member> = comparing.Comparison<Member>
 
 // A finite set that may be far too large to list. Its three answers have to agree with each other.
 pub trait Drawable: Owned {
@@ -198,9 +201,9 @@ pub fn Union.verdicts<S: BoxLike>(
   limit: WorkLimit = default_work_limit,
 ) -> List<Verdict<S.Member>> {
   claim result.size == @sets.size
-  claim every index, verdict in result { exact.is_true_verdict(verdict, @sets, index) }
+  claim every index, verdict in result { verdicts.is_true_verdict(verdict, @sets, index) }
 
-  exact.verdicts(@sets, limit)
+  verdicts.verdicts(@sets, limit)
 }
 
 // Says which sets can be deleted together without losing a member. It deletes the redundant ones,
@@ -217,14 +220,14 @@ pub fn Union.trim<S: BoxLike>(
   retire: [Int] = [],
 ) -> Trimming<S.Member> {
   claim every index in retire { 0 <= index < @sets.size }  // Or else it doesn't return.
-  claim exact.is_true_trimming(result, @sets)
-  claim exact.is_fair_retirement(result, retire, @sets)
+  claim trimming.is_true_trimming(result, @sets)
+  claim trimming.is_fair_retirement(result, retire, @sets)
 
   if retire.first_where(each => not (0 <= each < @sets.size)) is some(index) {
     panic("there's no set {index} to retire")
   }
 
-  exact.trim(@sets, limit, retire)
+  trimming.trim(@sets, limit, retire)
 }
 
 // Looks for a member that only this union has, and for one that only the other has.
@@ -233,12 +236,12 @@ pub fn Union.compare<S: BoxLike>(
   other: Union<S>,
   limit: WorkLimit = default_work_limit,
 ) -> Comparison<S.Member> {
-  claim exact.is_true_difference(result.only_here, @sets, other.sets)
-  claim exact.is_true_difference(result.only_there, other.sets, @sets)
+  claim comparing.is_true_difference(result.only_here, @sets, other.sets)
+  claim comparing.is_true_difference(result.only_there, other.sets, @sets)
 
   Comparison {
-    only_here: exact.difference(@sets, other.sets, limit),
-    only_there: exact.difference(other.sets, @sets, limit),
+    only_here: comparing.difference(@sets, other.sets, limit),
+    only_there: comparing.difference(other.sets, @sets, limit),
   }
 }
 

@@ -1,14 +1,12 @@
-// The answers that are exact, or else undecided. Each searches one set at a time, and gives every
-// set the whole work limit.
-import ./blocks { Block, BoxLike, stands_for }
-import ./covers { is_in }
-import ./nesting { nests_consistently, supersedes }
-import ./search { Finding, search }
+// Says which sets can be deleted together, and why each of the others is kept.
+part trimming_lemmas
 
-pub type WorkLimit = Int where it >= 0
-
-// A set is needed for a member that no other has, or is covered by the sets at these indexes.
-pub type Verdict<Member> = needed(Member) | covered(List<Int>) | undecided
+import ../blocks { Block, BoxLike }
+import ../indexes { all_but, ascends, in_order, indexes_below, is_part_of }
+import ../nesting { nests_consistently, supersedes }
+import ../search { search }
+import ./membership { is_covered, is_in_any, is_in_set, is_only_in }
+import ./searcher { WorkLimit, all_stand_for, blocks_of, search_set }
 
 // Every set is in one of these lists, which both ascend by index.
 pub data Trimming<Member> { deleted: List<Int>, kept: List<Kept<Member>> }
@@ -18,70 +16,6 @@ pub data Kept<Member> { set: Int, reason: Reason<Member> }
 // A set is kept for a member that no other kept set has, or because the limit came first, for it or
 // for a named set that it may be replacing.
 pub type Reason<Member> = needed(Member) | undecided
-
-// What one union has that another lacks: this member at least, or nothing at all.
-pub type Difference<Member> = member(Member) | nothing | undecided
-
-pub data Comparison<Member> { only_here: Difference<Member>, only_there: Difference<Member> }
-
-pub fn verdicts<S: BoxLike>(sets: [S], limit: WorkLimit) -> List<Verdict<S.Member>> {
-  claim result.size == sets.size
-  claim every index, verdict in result { is_true_verdict(verdict, sets, index) }
-
-  blocks = blocks_of(sets)
-  List.filled_by(sets.size, index => verdict_on(index, sets, blocks, limit))
-}
-
-fn verdict_on<S: BoxLike>(
-  index: Int,
-  sets: [S],
-  blocks: [Block],
-  limit: WorkLimit,
-) -> Verdict<S.Member> {
-  proved require 0 <= index < sets.size and all_stand_for(blocks, sets)
-  claim is_true_verdict(result, sets, index)
-
-  others = all_but(indexes_below(sets.size), index)
-  var steps_left: Int = limit
-  match search(blocks[index], blocks, others, edit steps_left) {
-    :gap(point) => :needed(S.member_at(point))
-    :covered(by) => {
-      named = others.filter(other => by.has(other))
-      :covered(pared(blocks[index], blocks, named, edit steps_left) else return :undecided)
-    }
-    :undecided => :undecided
-  }
-}
-
-// Takes the indexes of blocks that cover the target, and leaves out each that the rest can do
-// without. Returns none if the steps run out first.
-fn pared(target: Block, blocks: [Block], named: [Int], edit steps_left: Int) -> List<Int>? {
-  proved require ascends(named) and is_cover(named, target, blocks)
-  claim if result is some(kept) {
-    ascends(kept) and is_cover(kept, target, blocks) and every index in kept {
-      named.has(index) and is_relied_on(index, kept, target, blocks)
-    }
-  }
-
-  var kept = copy named
-  for at, index in named {
-    invariant ascends(kept) and is_cover(kept, target, blocks)
-    invariant every other in kept { named.has(other) }
-    invariant every done in named[..at] {
-      if kept.has(done) { is_relied_on(done, kept, target, blocks) }
-    }
-
-    // Leaving a block out can only uncover its own part of the target.
-    rest = all_but(kept, index)
-    match search(target.intersection(blocks[index]), blocks, rest, edit steps_left) {
-      :gap(_) => {}
-      :covered(_) => kept = rest
-      :undecided => return none
-    }
-  }
-
-  kept
-}
 
 pub fn trim<S: BoxLike>(sets: [S], limit: WorkLimit, retire: [Int]) -> Trimming<S.Member> {
   claim is_true_trimming(result, sets)
@@ -235,23 +169,6 @@ fn thin_out<S: BoxLike>(
   Thinned { left, gaps }
 }
 
-// Searches one set with the whole limit, and says what that shows of its members.
-fn search_set<S: BoxLike>(
-  set: Int,
-  others: [Int],
-  sets: [S],
-  blocks: [Block],
-  limit: WorkLimit,
-) -> Finding {
-  proved require 0 <= set < sets.size and all_stand_for(blocks, sets)
-  claim if result is :gap(point) { is_only_in(S.member_for(point), set, others, sets) }
-  claim if result is :covered(_) { is_covered(set, others, sets) }
-  claim if result is :undecided { search returned :undecided }
-
-  var steps_left: Int = limit
-  search(blocks[set], blocks, others, edit steps_left)
-}
-
 // Leaves out the sets that would be reported as redundant if only those at `indexes` were listed.
 fn not_redundant<S: BoxLike>(indexes: [Int], sets: [S]) -> List<Int> {
   proved require ascends(indexes) and every index in indexes { 0 <= index < sets.size }
@@ -278,82 +195,7 @@ fn not_redundant<S: BoxLike>(indexes: [Int], sets: [S]) -> List<Int> {
   remaining
 }
 
-// Looks for a member of `sets` that's in none of `others`.
-pub fn difference<S: BoxLike>(sets: [S], others: [S], limit: WorkLimit) -> Difference<S.Member> {
-  claim is_true_difference(result, sets, others)
-
-  blocks = blocks_of(others)
-  indexes = indexes_below(others.size)
-  var is_settled = true
-  for at, set in sets {
-    invariant if is_settled {
-      every member: S.Member {
-        if is_in_any(member, sets[..at]) { is_in_any(member, others) }
-      }
-    }
-
-    var steps_left: Int = limit
-    match search(set.block(), blocks, indexes, edit steps_left) {
-      :gap(point) => return :member(S.member_at(point))
-      :covered(_) => {}
-      :undecided => is_settled = false  // A later set may still show a difference.
-    }
-  }
-
-  if is_settled { :nothing } else { :undecided }
-}
-
-fn blocks_of<S: BoxLike>(sets: [S]) -> List<Block> {
-  claim all_stand_for(result, sets)
-
-  sets.map(set => set.block())
-}
-
-fn indexes_below(count: Size) -> List<Int> {
-  claim ascends(result) and every index: Int { result.has(index) == (0 <= index < count) }
-
-  List.filled_by(count, index => index)
-}
-
-// Lists the indexes from 0 to `count - 1` that are among these, once each and ascending.
-fn in_order(indexes: [Int], count: Size) -> List<Int> {
-  claim result == range_list(0, count).filter(index => indexes.has(index))
-
-  indexes_below(count).filter(index => indexes.has(index))
-}
-
-fn all_but(indexes: [Int], left_out: Int) -> List<Int> {
-  claim every index: Int {
-    result.has(index) == (indexes.has(index) and index != left_out)
-  }
-
-  claim if ascends(indexes) { ascends(result) }
-
-  indexes.filter(index => index != left_out)
-}
-
-// These say what makes each answer true, in terms of the caller's own sets and their members.
-
-pub spec fn is_true_verdict<S: BoxLike>(verdict: Verdict<S.Member>, sets: [S], index: Int) -> Bool {
-  match verdict {
-    :needed(member) => is_in_set(member, sets, index)
-      and every other in 0..sets.size { other == index or not is_in_set(member, sets, other) }
-    :covered(by) => ascends(by)
-      and (every other in by { 0 <= other < sets.size and other != index })
-      and (every member: S.Member {
-        if is_in_set(member, sets, index) {
-          any other in by { is_in_set(member, sets, other) }
-        }
-      })
-      and every named in by {
-        any member: S.Member {
-          is_in_set(member, sets, index)
-            and every other in by { other == named or not is_in_set(member, sets, other) }
-        }
-      }
-    :undecided => true
-  }
-}
+// These say what makes a trimming true, in terms of the caller's own sets and their members.
 
 pub spec fn is_true_trimming<S: BoxLike>(trimming: Trimming<S.Member>, sets: [S]) -> Bool {
   opaque
@@ -411,30 +253,8 @@ spec fn has_true_reason<S: BoxLike>(each: Kept<S.Member>, kept: [Int], sets: [S]
   is_only_in(member, each.set, kept, sets)
 }
 
-spec fn is_only_in<S: BoxLike>(member: S.Member, index: Int, among: [Int], sets: [S]) -> Bool {
-  opaque
-
-  is_in_set(member, sets, index)
-    and every other in among { other == index or not is_in_set(member, sets, other) }
-}
-
-// Whether the sets at `by` together have every member of this one.
-spec fn is_covered<S: BoxLike>(index: Int, by: [Int], sets: [S]) -> Bool {
-  opaque
-
-  every member: S.Member {
-    if is_in_set(member, sets, index) {
-      any other in by { is_in_set(member, sets, other) }
-    }
-  }
-}
-
 spec fn covers_all<S: BoxLike>(by: [Int], indexes: [Int], sets: [S]) -> Bool {
   every index in indexes { is_covered(index, by, sets) }
-}
-
-spec fn is_part_of(part: [Int], whole: [Int]) -> Bool {
-  ascends(part) and every index in part { whole.has(index) }
 }
 
 // Of the sets at `indexes`, any that contains this one is an equal one, and isn't listed earlier.
@@ -456,119 +276,5 @@ spec fn is_replaced<S: BoxLike>(index: Int, named: [Int], sets: [S]) -> Bool {
     if is_in_set(member, sets, index) {
       any other in 0..sets.size { not named.has(other) and is_in_set(member, sets, other) }
     }
-  }
-}
-
-pub spec fn is_true_difference<S: BoxLike>(
-  difference: Difference<S.Member>,
-  sets: [S],
-  others: [S],
-) -> Bool {
-  match difference {
-    :member(member) => is_in_any(member, sets) and not is_in_any(member, others)
-    :nothing => every member: S.Member {
-      if is_in_any(member, sets) { is_in_any(member, others) }
-    }
-    :undecided => true
-  }
-}
-
-spec fn is_in_any<S: BoxLike>(member: S.Member, sets: [S]) -> Bool {
-  any set in sets { set.contains(member) }
-}
-
-spec fn is_in_set<S: BoxLike>(member: S.Member, sets: [S], index: Int) -> Bool {
-  0 <= index < sets.size and sets[index].contains(member)
-}
-
-spec fn ascends(indexes: [Int]) -> Bool {
-  every later in 0..indexes.size {
-    every earlier in 0..later { indexes[earlier] < indexes[later] }
-  }
-}
-
-// The rest only serve the proofs. A project that adds this package proves them with no saved proof
-// to help, so each step about members is a small lemma. test/prove_deps.sh checks that.
-
-// Whether a trimming keeps just the sets that are left, as needed if they have a point.
-spec fn words<Member>(trimming: Trimming<Member>, thinned: Thinned) -> Bool {
-  opaque
-
-  trimming.kept.size == thinned.left.size
-    and (every at, each in trimming.kept {
-      each.set == thinned.left[at] and (each.reason is :needed(_)) == thinned.gaps.has(each.set)
-    })
-}
-
-proof fn covers_in_turn<S: BoxLike>(first: [Int], second: [Int], third: [Int], sets: [S]) {
-  require covers_all(first, second, sets) and covers_all(second, third, sets)
-  claim covers_all(first, third, sets)
-}
-
-proof fn covers_with_more<S: BoxLike>(
-  left: [Int],
-  whole: [Int],
-  by: [Int],
-  part: [Int],
-  sets: [S],
-) {
-  require covers_all(by, part, sets) and every index in by { left.has(index) }
-  require every index in whole { part.has(index) or left.has(index) }
-  claim covers_all(left, whole, sets)
-}
-
-proof fn retires_fairly<S: BoxLike>(
-  trimming: Trimming<S.Member>,
-  thinned: Thinned,
-  reliable: [Int],
-  named: [Int],
-  sets: [S],
-) {
-  require is_true_trimming(trimming, sets) and words(trimming, thinned)
-  require every index in thinned.left {
-    if thinned.gaps.has(index) { not is_replaced(index, named, sets) }
-  }
-
-  require every index in reliable {
-    thinned.left.has(index) and (thinned.gaps.has(index) or not named.has(index))
-  }
-
-  require every index in 0..sets.size { named.has(index) or is_covered(index, reliable, sets) }
-  claim is_fair_retirement(trimming, named, sets)
-}
-
-proof fn nothing_is_lost<S: BoxLike>(kept: [Int], sets: [S]) {
-  require every index in 0..sets.size { is_covered(index, kept, sets) }
-  claim loses_nothing(kept, sets)
-}
-
-proof fn is_not_replaced<S: BoxLike>(
-  member: S.Member,
-  index: Int,
-  named: [Int],
-  left: [Int],
-  sets: [S],
-) {
-  require is_only_in(member, index, left, sets)
-  require every other in 0..sets.size { named.has(other) or left.has(other) }
-  claim not is_replaced(index, named, sets)
-}
-
-spec fn all_stand_for<S: BoxLike>(blocks: [Block], sets: [S]) -> Bool {
-  blocks.size == sets.size and every index, set in sets { stands_for(blocks[index], set) }
-}
-
-spec fn is_cover(by: [Int], target: Block, blocks: [Block]) -> Bool {
-  every point: [Int] {
-    if target.covers(point) {
-      any index in by { is_in(point, blocks, index) }
-    }
-  }
-}
-
-// Whether the cover would miss a point of the target without this block.
-spec fn is_relied_on(index: Int, by: [Int], target: Block, blocks: [Block]) -> Bool {
-  any point: [Int] {
-    target.covers(point) and every other in by { other == index or not is_in(point, blocks, other) }
   }
 }
