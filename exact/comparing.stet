@@ -1,9 +1,8 @@
 // Looks for a member that one union has and another lacks.
 import ../blocks { BoxLike }
 import ../indexes { indexes_below }
-import ../search { search }
 import ./membership { is_in_any }
-import ./searcher { WorkLimit, blocks_of }
+import ./searcher { Searcher, WorkLimit }
 
 // What one union has that another lacks: this member at least, or nothing at all.
 pub type Difference<Member> = member(Member) | nothing | undecided
@@ -28,7 +27,7 @@ pub spec fn is_true_difference<S: BoxLike>(
 pub fn difference<S: BoxLike>(sets: [S], others: [S], limit: WorkLimit) -> Difference<S.Member> {
   claim is_true_difference(result, sets, others)
 
-  blocks = blocks_of(others)
+  searcher = Searcher(others, limit)
   indexes = indexes_below(others.size)
   var is_settled = true
   for at, set in sets {
@@ -38,8 +37,7 @@ pub fn difference<S: BoxLike>(sets: [S], others: [S], limit: WorkLimit) -> Diffe
       }
     }
 
-    var steps_left: Int = limit
-    match search(set.block(), blocks, indexes, edit steps_left) {
+    match searcher.search_block(set.block(), indexes) {
       :gap(point) => return :member(S.member_at(point))
       :covered(_) => {}
       :undecided => is_settled = false  // A later set may still show a difference.

@@ -6,7 +6,7 @@ import ../indexes { all_but, ascends, in_order, indexes_below, is_part_of }
 import ../nesting { nests_consistently, supersedes }
 import ../search { search }
 import ./membership { is_covered, is_in_any, is_in_set, is_only_in }
-import ./searcher { WorkLimit, all_stand_for, blocks_of, search_set }
+import ./searcher { Searcher, WorkLimit }
 
 // Every set is in one of these lists, which both ascend by index.
 pub data Trimming<Member> { deleted: List<Int>, kept: List<Kept<Member>> }
@@ -25,10 +25,10 @@ pub fn trim<S: BoxLike>(sets: [S], limit: WorkLimit, retire: [Int]) -> Trimming<
     every each in result.kept { each.reason is :needed(_) }
   }
 
-  blocks = blocks_of(sets)
+  searcher = Searcher(sets, limit)
   all = indexes_below(sets.size)
   named = in_order(retire, sets.size)
-  retiring = thin_out(named, all, sets, blocks, limit)
+  retiring = thin_out(named, all, searcher)
   prove every index, point in retiring.gaps { not is_replaced(index, retire, sets) } by {
     is_not_replaced(S.member_for(point), index, retire, retiring.left, sets)
   }
@@ -37,7 +37,7 @@ pub fn trim<S: BoxLike>(sets: [S], limit: WorkLimit, retire: [Int]) -> Trimming<
   stalled = named.filter(set => retiring.left.has(set) and not retiring.gaps.has(set))
   reliable = retiring.left.filter(set => not stalled.has(set))
   outermost = not_redundant(reliable, sets)
-  trimmed = thin_out(outermost, outermost, sets, blocks, limit)
+  trimmed = thin_out(outermost, outermost, searcher)
   proof covers_in_turn(trimmed.left, outermost, reliable, sets)
   prove every index in 0..sets.size { retire.has(index) or reliable.has(index) }
   prove every index in 0..sets.size { retire.has(index) or is_covered(index, trimmed.left, sets) }
@@ -49,7 +49,7 @@ pub fn trim<S: BoxLike>(sets: [S], limit: WorkLimit, retire: [Int]) -> Trimming<
 
   // A named set that was found to be needed still is, even if its second search reached the limit.
   var thinned = Thinned { left, gaps: retiring.gaps }
-  thinned.add_gaps(trimmed, stalled, sets, blocks, limit)
+  thinned.add_gaps(trimmed, stalled, searcher)
   prove every index in trimmed.left { reliable.has(index) and thinned.left.has(index) }
   prove if search never returned :undecided { stalled.is_empty() }
   prove if search never returned :undecided {
@@ -67,11 +67,11 @@ fn Thinned.add_gaps<S: BoxLike>(
   edit self,
   trimmed: Thinned,
   stalled: [Int],
-  sets: [S],
-  blocks: [Block],
-  limit: WorkLimit,
+  searcher: Searcher<S>,
 ) {
-  proved require all_stand_for(blocks, sets) and @is_true(sets) and trimmed.is_true(sets)
+  spec sets = searcher.sets
+
+  proved require @is_true(sets) and trimmed.is_true(sets)
   proved require every index in @left { stalled.has(index) or trimmed.left.has(index) }
   claim @is_true(sets) and @left == old @left
   claim every index: Int {
@@ -90,10 +90,10 @@ fn Thinned.add_gaps<S: BoxLike>(
 
   for set in trimmed.left {
     point = trimmed.gaps.get(set) else continue
-    if not stalled.any(other => blocks[other].has(point)) {
+    if not stalled.any(other => searcher.blocks[other].has(point)) {
       @gaps[set] = point
     } else if not @gaps.has(set)
-        and search_set(set, all_but(@left, set), sets, blocks, limit) is :gap(further) {
+        and searcher.search_set(set, all_but(@left, set)) is :gap(further) {
       @gaps[set] = further
     }
   }
@@ -126,14 +126,10 @@ spec fn Thinned.is_true<S: BoxLike>(self, sets: [S]) -> Bool {
 }
 
 // Tries sets from last to first, and deletes each that the others still there are found to cover.
-fn thin_out<S: BoxLike>(
-  tried: [Int],
-  among: [Int],
-  sets: [S],
-  blocks: [Block],
-  limit: WorkLimit,
-) -> Thinned {
-  proved require all_stand_for(blocks, sets) and ascends(among)
+fn thin_out<S: BoxLike>(tried: [Int], among: [Int], searcher: Searcher<S>) -> Thinned {
+  spec sets = searcher.sets
+
+  proved require ascends(among)
   proved require every index in tried { 0 <= index < sets.size }
   claim is_part_of(result.left, among) and covers_all(result.left, among, sets)
   claim every index in among { tried.has(index) or result.left.has(index) }
@@ -156,7 +152,7 @@ fn thin_out<S: BoxLike>(
 
     // A member that the rest lack is still this set's alone after more of them are deleted.
     rest = all_but(left, set)
-    match search_set(set, rest, sets, blocks, limit) {
+    match searcher.search_set(set, rest) {
       :gap(point) => gaps[set] = point
       :covered(_) => {
         proof covers_in_turn(rest, left, among, sets)

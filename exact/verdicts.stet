@@ -3,57 +3,54 @@ import ../blocks { Block, BoxLike }
 import ../covers { is_in }
 import ../indexes { all_but, ascends, indexes_below }
 import ../search { search }
-import ./membership { is_in_set }
-import ./searcher { WorkLimit, all_stand_for, blocks_of }
+import ./membership { is_covered, is_only_in }
+import ./searcher { Searcher, WorkLimit }
 
 // A set is needed for a member that no other has, or is covered by the sets at these indexes.
 pub type Verdict<Member> = needed(Member) | covered(List<Int>) | undecided
 
 pub spec fn is_true_verdict<S: BoxLike>(verdict: Verdict<S.Member>, sets: [S], index: Int) -> Bool {
   match verdict {
-    :needed(member) => is_in_set(member, sets, index)
-      and every other in 0..sets.size { other == index or not is_in_set(member, sets, other) }
+    :needed(member) => is_only_in(member, index, range_list(0, sets.size), sets)
     :covered(by) => ascends(by)
       and (every other in by { 0 <= other < sets.size and other != index })
-      and (every member: S.Member {
-        if is_in_set(member, sets, index) {
-          any other in by { is_in_set(member, sets, other) }
-        }
-      })
-      and every named in by {
-        any member: S.Member {
-          is_in_set(member, sets, index)
-            and every other in by { other == named or not is_in_set(member, sets, other) }
-        }
-      }
+      and is_covered(index, by, sets)
+      and every named in by { not can_do_without(named, index, by, sets) }
     :undecided => true
   }
+}
+
+// Whether the sets at `by` would still cover this one without the `named` one.
+spec fn can_do_without<S: BoxLike>(named: Int, index: Int, by: [Int], sets: [S]) -> Bool {
+  is_covered(index, by.filter(other => other != named), sets)
 }
 
 pub fn verdicts<S: BoxLike>(sets: [S], limit: WorkLimit) -> List<Verdict<S.Member>> {
   claim result.size == sets.size
   claim every index, verdict in result { is_true_verdict(verdict, sets, index) }
 
-  blocks = blocks_of(sets)
-  List.filled_by(sets.size, index => verdict_on(index, sets, blocks, limit))
+  searcher = Searcher(sets, limit)
+  List.filled_by(sets.size, index => verdict_on(index, searcher))
 }
 
-fn verdict_on<S: BoxLike>(
-  index: Int,
-  sets: [S],
-  blocks: [Block],
-  limit: WorkLimit,
-) -> Verdict<S.Member> {
-  proved require 0 <= index < sets.size and all_stand_for(blocks, sets)
-  claim is_true_verdict(result, sets, index)
+// Finding a cover and paring it down share the set's one limit.
+fn verdict_on<S: BoxLike>(index: Int, searcher: Searcher<S>) -> Verdict<S.Member> {
+  proved require 0 <= index < searcher.sets.size
+  claim is_true_verdict(result, searcher.sets, index)
 
-  others = all_but(indexes_below(sets.size), index)
-  var steps_left: Int = limit
+  blocks = searcher.blocks
+  others = all_but(indexes_below(blocks.size), index)
+  var steps_left: Int = searcher.limit
   match search(blocks[index], blocks, others, edit steps_left) {
     :gap(point) => :needed(S.member_at(point))
     :covered(by) => {
       named = others.filter(other => by.has(other))
-      :covered(pared(blocks[index], blocks, named, edit steps_left) else return :undecided)
+      kept = pared(blocks[index], blocks, named, edit steps_left) else return :undecided
+      prove every other in kept { not can_do_without(other, index, kept, searcher.sets) } by {
+        cannot_be_left_out(other, index, kept, searcher)
+      }
+
+      :covered(kept)
     }
     :undecided => :undecided
   }
@@ -102,4 +99,10 @@ spec fn is_relied_on(index: Int, by: [Int], target: Block, blocks: [Block]) -> B
   any point: [Int] {
     target.covers(point) and every other in by { other == index or not is_in(point, blocks, other) }
   }
+}
+
+proof fn cannot_be_left_out<S: BoxLike>(named: Int, index: Int, by: [Int], searcher: Searcher<S>) {
+  require 0 <= index < searcher.sets.size
+  require is_relied_on(named, by, searcher.blocks[index], searcher.blocks)
+  claim not can_do_without(named, index, by, searcher.sets)
 }
