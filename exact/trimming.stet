@@ -1,7 +1,7 @@
 // Says which sets can be deleted together, and why each of the others is kept.
 part trimming_lemmas
 
-import ../blocks { Block, BoxLike }
+import ../blocks { BoxLike }
 import ../indexes { all_but, ascends, in_order, indexes_below, is_part_of }
 import ../nesting { nests_consistently, supersedes }
 import ../search { search }
@@ -17,6 +17,10 @@ pub data Kept<Member> { set: Int, reason: Reason<Member> }
 // for a named set that it may be replacing.
 pub type Reason<Member> = needed(Member) | undecided
 
+// What a stage of trimming leaves. Each set that it tried, and didn't delete, is either needed for
+// a point that no other set left has, or undecided.
+data Stage { left: List<Int>, needed: Map<Int, List<Int>>, undecided: List<Int> }
+
 pub fn trim<S: BoxLike>(sets: [S], limit: WorkLimit, retire: [Int]) -> Trimming<S.Member> {
   claim is_true_trimming(result, sets)
   claim is_fair_retirement(result, retire, sets)
@@ -26,143 +30,129 @@ pub fn trim<S: BoxLike>(sets: [S], limit: WorkLimit, retire: [Int]) -> Trimming<
   }
 
   searcher = Searcher(sets, limit)
-  all = indexes_below(sets.size)
   named = in_order(retire, sets.size)
-  retiring = thin_out(named, all, searcher)
-  prove every index, point in retiring.gaps { not is_replaced(index, retire, sets) } by {
-    is_not_replaced(S.member_for(point), index, retire, retiring.left, sets)
-  }
-
-  // A named set that reached the limit stays, and the rest are trimmed as though it had gone.
-  stalled = named.filter(set => retiring.left.has(set) and not retiring.gaps.has(set))
-  reliable = retiring.left.filter(set => not stalled.has(set))
-  outermost = not_redundant(reliable, sets)
-  trimmed = thin_out(outermost, outermost, searcher)
-  proof covers_in_turn(trimmed.left, outermost, reliable, sets)
-  prove every index in 0..sets.size { retire.has(index) or reliable.has(index) }
-  prove every index in 0..sets.size { retire.has(index) or is_covered(index, trimmed.left, sets) }
-  prove every index in trimmed.left { retiring.gaps.has(index) or not retire.has(index) }
-
-  left = retiring.left.filter(set => stalled.has(set) or trimmed.left.has(set))
-  proof covers_with_more(left, retiring.left, trimmed.left, reliable, sets)
-  proof covers_in_turn(left, retiring.left, all, sets)
-
-  // A named set that was found to be needed still is, even if its second search reached the limit.
-  var thinned = Thinned { left, gaps: retiring.gaps }
-  thinned.add_gaps(trimmed, stalled, searcher)
-  prove every index in trimmed.left { reliable.has(index) and thinned.left.has(index) }
-  prove if search never returned :undecided { stalled.is_empty() }
-  prove if search never returned :undecided {
-    every index in thinned.left { thinned.gaps.has(index) }
-  }
-
-  trimming = trimming_of(thinned, sets)
-  proof retires_fairly(trimming, thinned, trimmed.left, retire, sets)
+  retired = retire_named(named, searcher)
+  trimmed = trim_the_rest(retired, searcher)
+  trimming = give_reasons(retired, trimmed, searcher)
+  proof retires_fairly(trimming, retired, trimmed, named, retire, sets)
   trimming
 }
 
-// Adds the points that were found without the stalled sets. If one of those has a set's point, this
-// looks for another, and a set with none only stays because they may yet be retired.
-fn Thinned.add_gaps<S: BoxLike>(
-  edit self,
-  trimmed: Thinned,
-  stalled: [Int],
-  searcher: Searcher<S>,
-) {
-  spec sets = searcher.sets
+// Deletes each named set that the others cover, even from inside it.
+fn retire_named<S: BoxLike>(named: [Int], searcher: Searcher<S>) -> Stage {
+  proved require every index in named { 0 <= index < searcher.sets.size }
+  claim result.is_true(searcher.sets) and retires(result, named, searcher.sets)
+  claim covers_everything(result.left, searcher.sets)
+  claim if search never returned :undecided { result.undecided.is_empty() }
 
-  proved require @is_true(sets) and trimmed.is_true(sets)
-  proved require every index in @left { stalled.has(index) or trimmed.left.has(index) }
-  claim @is_true(sets) and @left == old @left
-  claim every index: Int {
-    if @gaps.has(index) { (old @gaps).has(index) or trimmed.left.has(index) }
-  }
-
-  claim every index: Int {
-    if (old @gaps).has(index) { @gaps.has(index) }
-  }
-
-  claim if stalled.is_empty() {
-    every index in trimmed.left {
-      if trimmed.gaps.has(index) { @gaps.has(index) }
-    }
-  }
-
-  for set in trimmed.left {
-    point = trimmed.gaps.get(set) else continue
-    if not stalled.any(other => searcher.blocks[other].has(point)) {
-      @gaps[set] = point
-    } else if not @gaps.has(set)
-        and searcher.search_set(set, all_but(@left, set)) is :gap(further) {
-      @gaps[set] = further
-    }
-  }
+  delete_covered(named, indexes_below(searcher.sets.size), searcher)
 }
 
-// Words what's left as the answer. A set that has no point of its own is undecided.
-fn trimming_of<S: BoxLike>(thinned: Thinned, sets: [S]) -> Trimming<S.Member> {
-  proved require thinned.is_true(sets)
-  proved require every index in 0..sets.size { is_covered(index, thinned.left, sets) }
-  claim is_true_trimming(result, sets) and words(result, thinned)
+// Deletes the redundant sets, and then the covered ones. A named set that's undecided may yet be
+// retired, so it takes no part, and nothing is deleted on its account.
+fn trim_the_rest<S: BoxLike>(retired: Stage, searcher: Searcher<S>) -> Stage {
+  proved require retired.is_true(searcher.sets)
+  claim result.is_true(searcher.sets) and trims_after(result, retired, searcher.sets)
+  claim if search never returned :undecided { result.undecided.is_empty() }
 
-  kept = thinned.left.map(set => match thinned.gaps.get(set) {
-    some(point) => Kept<S.Member> { set, reason: :needed(S.member_at(point)) }
-    none => Kept<S.Member> { set, reason: :undecided }
-  })
-
-  prove kept.map(each => each.set) == thinned.left
-  proof nothing_is_lost(thinned.left, sets)
-  Trimming { deleted: indexes_below(sets.size).filter(index => not thinned.left.has(index)), kept }
-}
-
-// The indexes of the sets that are left, and for each that was found to be needed, a point that
-// only it has. A set that was tried, and is left with no point, reached the limit.
-data Thinned { left: List<Int>, gaps: Map<Int, List<Int>> }
-
-spec fn Thinned.is_true<S: BoxLike>(self, sets: [S]) -> Bool {
-  ascends(@left)
-    and (every index in @left { 0 <= index < sets.size })
-    and every index, point in @gaps { is_only_in(S.member_for(point), index, @left, sets) }
+  rest = retired.left.filter(set => not retired.undecided.has(set))
+  outermost = not_redundant(rest, searcher.sets)
+  trimmed = delete_covered(outermost, outermost, searcher)
+  proof covers_in_turn(trimmed.left, outermost, rest, searcher.sets)
+  trimmed
 }
 
 // Tries sets from last to first, and deletes each that the others still there are found to cover.
-fn thin_out<S: BoxLike>(tried: [Int], among: [Int], searcher: Searcher<S>) -> Thinned {
+fn delete_covered<S: BoxLike>(tried: [Int], among: [Int], searcher: Searcher<S>) -> Stage {
   spec sets = searcher.sets
 
-  proved require ascends(among)
+  proved require ascends(among) and every index in among { 0 <= index < sets.size }
   proved require every index in tried { 0 <= index < sets.size }
+  claim result.is_true(sets) and result.has_tried(tried)
+  claim every index in result.undecided { tried.has(index) }
   claim is_part_of(result.left, among) and covers_all(result.left, among, sets)
   claim every index in among { tried.has(index) or result.left.has(index) }
-  claim every index, point in result.gaps {
-    is_only_in(S.member_for(point), index, result.left, sets)
-  }
+  claim if search never returned :undecided { result.undecided.is_empty() }
 
-  claim if search never returned :undecided {
-    every index in tried { result.gaps.has(index) or not result.left.has(index) }
-  }
-
-  var left = copy among, gaps = Map<Int, List<Int>>()
+  var left = copy among, needed = Map<Int, List<Int>>(), undecided = List<Int>()
   for at, set in reverse tried {
     invariant is_part_of(left, among) and covers_all(left, among, sets)
     invariant every index in among { tried.has(index) or left.has(index) }
-    invariant every index, point in gaps { is_only_in(S.member_for(point), index, left, sets) }
-    invariant if search never returned :undecided {
-      every done in tried[at..] { gaps.has(done) or not left.has(done) }
+    invariant every index, point in needed { is_only_in(S.member_for(point), index, left, sets) }
+    invariant every index in undecided { tried.has(index) }
+    invariant every done in tried[at..] {
+      needed.has(done) or undecided.has(done) or not left.has(done)
     }
+
+    invariant if search never returned :undecided { undecided.is_empty() }
 
     // A member that the rest lack is still this set's alone after more of them are deleted.
     rest = all_but(left, set)
     match searcher.search_set(set, rest) {
-      :gap(point) => gaps[set] = point
+      :gap(point) => needed[set] = point
       :covered(_) => {
         proof covers_in_turn(rest, left, among, sets)
         left = rest
       }
-      :undecided => {}
+      :undecided => undecided.push(set)
     }
   }
 
-  Thinned { left, gaps }
+  Stage { left, needed, undecided }
+}
+
+// Keeps the sets that trimming left and the named ones that are undecided, each with its reason.
+fn give_reasons<S: BoxLike>(
+  retired: Stage,
+  trimmed: Stage,
+  searcher: Searcher<S>,
+) -> Trimming<S.Member> {
+  spec sets = searcher.sets
+
+  proved require retired.is_true(sets) and covers_everything(retired.left, sets)
+  proved require trimmed.is_true(sets) and trims_after(trimmed, retired, sets)
+  claim is_true_trimming(result, sets) and keeps_what_is_left(result, retired, trimmed)
+
+  left = retired.left.filter(set => retired.undecided.has(set) or trimmed.left.has(set))
+  kept = left.map(set => Kept { set, reason: reason_for(set, left, retired, trimmed, searcher) })
+  prove kept.map(each => each.set) == left
+  proof nothing_is_lost(left, retired, trimmed, sets)
+  Trimming { deleted: indexes_below(searcher.sets.size).filter(set => not left.has(set)), kept }
+}
+
+fn reason_for<S: BoxLike>(
+  set: Int,
+  kept: [Int],
+  retired: Stage,
+  trimmed: Stage,
+  searcher: Searcher<S>,
+) -> Reason<S.Member> {
+  proved require 0 <= set < searcher.sets.size
+  proved require retired.is_true(searcher.sets) and trimmed.is_true(searcher.sets)
+  proved require every index in kept {
+    retired.left.has(index) and (retired.undecided.has(index) or trimmed.left.has(index))
+  }
+
+  claim if result is :needed(member) { is_only_in(member, set, kept, searcher.sets) }
+  claim follows_stages(set, result, retired, trimmed)
+
+  if retired.undecided.has(set) { return :undecided }
+
+  // Trimming didn't look at the undecided named sets, so one of them may have its point too.
+  if trimmed.needed.get(set) is some(point)
+      and not retired.undecided.any(other => searcher.blocks[other].has(point)) {
+    return :needed(S.member_at(point))
+  }
+
+  // A named set that was found to be needed still is, even if its second search reached the limit.
+  if retired.needed.get(set) is some(point) { return :needed(S.member_at(point)) }
+
+  // With no point beyond the undecided named sets, this one only stays because they may yet go.
+  if trimmed.needed.has(set) and searcher.search_set(set, all_but(kept, set)) is :gap(point) {
+    return :needed(S.member_at(point))
+  }
+
+  :undecided
 }
 
 // Leaves out the sets that would be reported as redundant if only those at `indexes` were listed.
@@ -247,10 +237,6 @@ spec fn loses_nothing<S: BoxLike>(kept: [Int], sets: [S]) -> Bool {
 spec fn has_true_reason<S: BoxLike>(each: Kept<S.Member>, kept: [Int], sets: [S]) -> Bool {
   :needed(member) = each.reason else return true
   is_only_in(member, each.set, kept, sets)
-}
-
-spec fn covers_all<S: BoxLike>(by: [Int], indexes: [Int], sets: [S]) -> Bool {
-  every index in indexes { is_covered(index, by, sets) }
 }
 
 // Of the sets at `indexes`, any that contains this one is an equal one, and isn't listed earlier.
