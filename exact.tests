@@ -104,8 +104,12 @@ const rising_limits: List<WorkLimit> = [0, 3, 10, 30, 100, 300, default_work_lim
 
 fn is_in_any<S: BoxLike>(sets: [S], member: S.Member) -> Bool { sets.any(set => set.has(member)) }
 
+fn is_inside<S: BoxLike>(set: S, other: S, cases: [S.Member]) -> Bool {
+  cases.all(case => not set.has(case) or other.has(case))
+}
+
 fn is_inside_one<S: BoxLike>(set: S, others: [S], cases: [S.Member]) -> Bool {
-  others.any(other => cases.all(case => not set.has(case) or other.has(case)))
+  others.any(other => is_inside(set, other, cases))
 }
 
 fn is_covered<S: BoxLike>(sets: [S], index: Int, by: [Int], cases: [S.Member]) -> Bool {
@@ -208,10 +212,17 @@ test "a set with no axes has one member" {
   expect intervals([]).verdicts().is_empty()
 }
 
+// Whether another set has all of this one's cases, and has more or is listed earlier.
+fn is_plainly_redundant<S: BoxLike>(sets: [S], index: Int, cases: [S.Member]) -> Bool {
+  is_inside_one(sets[index], sets[..index], cases) or sets.any(other => {
+    is_inside(sets[index], other, cases) and not is_inside(other, sets[index], cases)
+  })
+}
+
 // Trims the slow way, by listing every case. It keeps the sets that were undecided.
 fn plainly_kept<S: BoxLike>(union: Union<S>, undecided: [Int], cases: [S.Member]) -> List<Int> {
   var kept = List.filled_by(union.sets.size, index => index)
-  for found in union.redundant_sets() { kept.retain(index => index != found.set) }
+  kept.retain(index => not is_plainly_redundant(union.sets, index, cases))
   for set in kept.reversed() {
     others = kept.filter(index => index != set)
     if not undecided.has(set) and is_covered(union.sets, set, others, cases) { kept = others }
@@ -223,6 +234,8 @@ fn plainly_kept<S: BoxLike>(union: Union<S>, undecided: [Int], cases: [S.Member]
 fn expect_right_trimmings<S: BoxLike>(union: Union<S>, cases: [S.Member]) {
   sets = union.sets
   indexes = List.filled_by(sets.size, index => index)
+  expect union.redundant_sets().map(found => found.set)
+    == indexes.filter(index => is_plainly_redundant(sets, index, cases))
   for limit in rising_limits {
     trimming = union.trim(limit)
     kept = trimming.kept.map(each => each.set)

@@ -1,6 +1,7 @@
 // Ascending lists of indexes, which stand for some of the sets in a list.
 
 pub fn indexes_below(count: Size) -> List<Int> {
+  claim result == range_list(0, count)
   claim ascends(result) and every index: Int { result.has(index) == (0 <= index < count) }
 
   List.filled_by(count, index => index)

@@ -1,23 +1,79 @@
-// Finds the sets that are contained in another.
+// Finds the redundant sets, both for the report and for trimming. A set is redundant if another
+// *supersedes* it: that one contains it, and is either larger or listed earlier.
+import hint
+import ./indexes { all_but, ascends, indexes_below, is_part_of }
 import ./overlap { Nestable }
 
 pub data Redundancy { set: Int, inside: Int }
 
+// Returns where in `among` a set first supersedes this one, or none if it isn't redundant there.
+fn find_superseder<S: Nestable>(set: Int, among: [Int], sets: [S]) -> Int? {
+  require 0 <= set < sets.size
+  claim (result is none) == is_outermost(set, among, sets)
+
+  hint.no_inline()  // Inside a large caller, this loop runs short of registers.
+  inner = sets[set]
+  for at, other in among {
+    if inner.is_inside(sets[other]) and (other < set or not sets[other].is_inside(inner)) {
+      return at
+    }
+  }
+
+  none
+}
+
+// Leaves out the sets that would be reported if only those at `among` were listed.
+pub fn without_redundant<S: Nestable>(among: [Int], sets: [S]) -> List<Int> {
+  proved require ascends(among) and every index in among { 0 <= index < sets.size }
+  proved require nests_consistently(sets)
+  claim is_part_of(result, among)
+  claim every index in among { result.has(index) == is_outermost(index, among, sets) }
+  claim every index in among {
+    any other in result { sets[index].is_inside(sets[other]) }
+  }
+
+  // A set that's left out needn't be asked again, since whatever supersedes it can stand in for it.
+  var left = copy among
+  for at, set in among {
+    invariant is_part_of(left, among)
+    invariant every index in among { left.has(index) or not is_outermost(index, left, sets) }
+    invariant every done in among[..at] {
+      if left.has(done) { is_outermost(done, among, sets) }
+    }
+
+    if find_superseder(set, left, sets) is not none { left = all_but(left, set) }
+  }
+
+  left
+}
+
 pub fn find_redundant<S: Nestable>(sets: [S]) -> List<Redundancy> {
+  spec every_set = range_list(0, sets.size)
+
   claim every found in result { 0 <= found.set < sets.size and 0 <= found.inside < sets.size }
   claim if nests_consistently(sets) {
     every found in result {
-      sets[found.set].is_inside(sets[found.inside]) and is_outermost(sets, found.inside)
+      sets[found.set].is_inside(sets[found.inside]) and is_outermost(found.inside, every_set, sets)
     }
   }
 
   claim if nests_consistently(sets) {
-    every index in 0..sets.size { is_reported(result, index) == not is_outermost(sets, index) }
+    every index in 0..sets.size {
+      is_reported(result, index) == not is_outermost(index, every_set, sets)
+    }
   }
 
+  all = indexes_below(sets.size)
   var found = List<Redundancy>()
   for set in 0..sets.size {
-    inside = outermost_around(sets, set)
+    invariant every each in found { each.set < set }
+    invariant if nests_consistently(sets) {
+      every done in 0..set {
+        is_reported(found, done) == not is_outermost(done, all, sets)
+      }
+    }
+
+    inside = outermost_around(set, all, sets)
     if inside != set { found.push(Redundancy { set, inside }) }
   }
 
@@ -26,36 +82,39 @@ pub fn find_redundant<S: Nestable>(sets: [S]) -> List<Redundancy> {
 
 // Returns a set that contains this one and that nothing supersedes, which may be this one. One pass
 // is enough, since a set that supersedes the answer would have superseded each earlier candidate.
-fn outermost_around<S: Nestable>(sets: [S], index: Int) -> Int {
-  require 0 <= index < sets.size
+fn outermost_around<S: Nestable>(set: Int, among: [Int], sets: [S]) -> Int {
+  require 0 <= set < sets.size
   claim 0 <= result < sets.size
   claim if nests_consistently(sets) {
-    sets[index].is_inside(sets[result]) and is_outermost(sets, result)
+    sets[set].is_inside(sets[result]) and is_outermost(result, among, sets)
   }
 
-  claim if is_outermost(sets, index) { result == index }
+  claim if is_outermost(set, among, sets) { result == set }
 
-  var outermost = index
-  for other in 0..sets.size {
-    if supersedes(sets, other, outermost) { outermost = other }
+  var outermost = set, passed = 0
+  while find_superseder(outermost, among[passed..], sets) is some(at) {
+    invariant 0 <= outermost < sets.size and 0 <= passed <= among.size
+    invariant if is_outermost(set, among, sets) { outermost == set }
+    invariant if nests_consistently(sets) {
+      sets[set].is_inside(sets[outermost]) and is_outermost(outermost, among[..passed], sets)
+    }
+
+    (outermost, passed) = (among[passed + at], passed + at + 1)
   }
 
   outermost
-}
-
-// Whether one set contains another, and is either larger or listed earlier.
-pub fn supersedes<S: Nestable>(sets: [S], outer: Int, inner: Int) -> Bool {
-  sets[inner].is_inside(sets[outer]) and (outer < inner or not sets[outer].is_inside(sets[inner]))
 }
 
 pub spec fn is_reported(report: [Redundancy], index: Int) -> Bool {
   any found in report { found.set == index }
 }
 
-// Any set that contains this one is an equal one, and isn't listed earlier.
-pub spec fn is_outermost<S: Nestable>(sets: [S], index: Int) -> Bool {
-  every at, other in sets {
-    if sets[index].is_inside(other) { other.is_inside(sets[index]) and index <= at }
+// Of the sets at `among`, any that contains this one is an equal one, and isn't listed earlier.
+pub spec fn is_outermost<S: Nestable>(index: Int, among: [Int], sets: [S]) -> Bool {
+  0 <= index < sets.size and every at, other in sets {
+    if among.has(at) and sets[index].is_inside(other) {
+      other.is_inside(sets[index]) and index <= at
+    }
   }
 }
 

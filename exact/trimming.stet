@@ -3,7 +3,7 @@ part trimming_lemmas
 
 import ../blocks { BoxLike }
 import ../indexes { all_but, ascends, in_order, indexes_below, is_part_of }
-import ../nesting { nests_consistently, supersedes }
+import ../nesting { without_redundant }
 import ../search { search }
 import ./membership { is_covered, is_in_any, is_in_set, is_only_in }
 import ./searcher { Searcher, WorkLimit }
@@ -56,7 +56,7 @@ fn trim_the_rest<S: BoxLike>(retired: Stage, searcher: Searcher<S>) -> Stage {
   claim if search never returned :undecided { result.undecided.is_empty() }
 
   rest = retired.left.filter(set => not retired.undecided.has(set))
-  outermost = not_redundant(rest, searcher.sets)
+  outermost = without_redundant(rest, searcher.sets)
   trimmed = delete_covered(outermost, outermost, searcher)
   proof covers_in_turn(trimmed.left, outermost, rest, searcher.sets)
   trimmed
@@ -155,32 +155,6 @@ fn reason_for<S: BoxLike>(
   :undecided
 }
 
-// Leaves out the sets that would be reported as redundant if only those at `indexes` were listed.
-fn not_redundant<S: BoxLike>(indexes: [Int], sets: [S]) -> List<Int> {
-  proved require ascends(indexes) and every index in indexes { 0 <= index < sets.size }
-  claim is_part_of(result, indexes) and covers_all(result, indexes, sets)
-  claim every index in indexes {
-    result.has(index) == is_outermost_among(indexes, sets, index)
-  }
-
-  prove nests_consistently(sets)
-  var remaining = copy indexes
-  for at, set in indexes {
-    invariant is_part_of(remaining, indexes) and covers_all(remaining, indexes, sets)
-    invariant every index in indexes {
-      remaining.has(index) or any other in remaining { supersedes(sets, other, index) }
-    }
-
-    invariant every done in indexes[..at] {
-      if remaining.has(done) { is_outermost_among(indexes, sets, done) }
-    }
-
-    if remaining.any(other => supersedes(sets, other, set)) { remaining = all_but(remaining, set) }
-  }
-
-  remaining
-}
-
 // These say what makes a trimming true, in terms of the caller's own sets and their members.
 
 pub spec fn is_true_trimming<S: BoxLike>(trimming: Trimming<S.Member>, sets: [S]) -> Bool {
@@ -237,15 +211,6 @@ spec fn loses_nothing<S: BoxLike>(kept: [Int], sets: [S]) -> Bool {
 spec fn has_true_reason<S: BoxLike>(each: Kept<S.Member>, kept: [Int], sets: [S]) -> Bool {
   :needed(member) = each.reason else return true
   is_only_in(member, each.set, kept, sets)
-}
-
-// Of the sets at `indexes`, any that contains this one is an equal one, and isn't listed earlier.
-spec fn is_outermost_among<S: BoxLike>(indexes: [Int], sets: [S], index: Int) -> Bool {
-  0 <= index < sets.size and every at, other in sets {
-    if indexes.has(at) and sets[index].is_inside(other) {
-      other.is_inside(sets[index]) and index <= at
-    }
-  }
 }
 
 // Whether this set is named, and the sets that aren't named have all of its members.
