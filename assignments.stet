@@ -6,7 +6,7 @@ import big { Nat }
 import random { Rng }
 import ./blocks { Block, BoxLike }
 import ./boxes { Side }
-import ./clues { meets_all }
+import ./clues { Clues, meets_all }
 import ./overlap { Drawable, Nestable }
 
 // The variables are numbered from 0. A member has a Bool for each of them, so two sets with
@@ -85,7 +85,7 @@ pub PartialAssignment is Drawable {
     agrees
   }
 
-  fn has_given_clues(self, values: List<Bool>, edit clues: List<Int>) -> Bool {
+  fn has_given_clues(self, values: List<Bool>, edit clues: Clues) -> Bool {
     claim result == @covers(values)
 
     values.size == @variable_count

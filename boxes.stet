@@ -5,7 +5,7 @@ pub module
 import big { Nat }
 import random { Rng }
 import ./blocks { Block, BoxLike }
-import ./clues { meets_all }
+import ./clues { Clues, meets_all }
 import ./overlap { Drawable, Nestable }
 
 // The whole numbers from low to high, including both.
@@ -39,6 +39,10 @@ pub fn Box.new(ranges: [(Int, Int)]) -> Box fails BackwardSide {
   Box { sides }
 }
 
+// How many clues are tested between branches. Unlike a fixed variable, one side can turn nearly
+// every point away, so testing a second with it would often be wasted.
+const batch = 1
+
 pub Box is Drawable {
   Member = List<Int>
 
@@ -70,11 +74,11 @@ pub Box is Drawable {
     true
   }
 
-  fn has_given_clues(self, point: List<Int>, edit clues: List<Int>) -> Bool {
+  fn has_given_clues(self, point: List<Int>, edit clues: Clues) -> Bool {
     claim result == @covers(point)
 
     point.size == @sides.size
-      and meets_all(@sides.size, edit clues, 1, axis => @sides[axis].has(point[axis]))
+      and meets_all(@sides.size, edit clues, batch, axis => @sides[axis].has(point[axis]))
   }
 }
 

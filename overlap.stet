@@ -6,6 +6,7 @@ pub module
 import big { Nat }
 import random { Rng }
 import ./blocks
+import ./clues { Clues }
 import ./estimates { estimate_count }
 import ./exact/comparing
 import ./exact/searcher
@@ -67,8 +68,10 @@ pub trait Drawable: Owned {
   // Returns whether this is a member. It's also asked about the members of the other sets.
   has(self, member: Self.Member) -> Bool
 
-  // A set of your own leaves this out. It's how the built-in kinds speed up over an estimate.
-  has_given_clues(self, member: Self.Member, edit _clues: List<Int>) -> Bool { @has(member) }
+  // Has to return exactly what `has` does, so a set of your own can leave it out. An estimate calls
+  // this instead, with the same List<Int> each time that it asks this set, empty at first. The
+  // built-in kinds note there which of their conditions to test first.
+  has_given_clues(self, member: Self.Member, edit _clues: Clues) -> Bool { @has(member) }
 }
 
 // A kind of set that can tell when one contains another, as the built-in ones can. It's only needed
@@ -114,11 +117,12 @@ pub fn Union.draw(self, edit rng: Rng) -> S.Member? {
     any set in @sets { set.has(member) }
   }
 
-  var no_clues = List<List<Int>>()  // One draw asks too little of each set to learn from.
   loop {
     rank = try @ranking.pick_from(0, edit rng)
     member = @draw_from(@ranking.order[rank], edit rng)
-    if @is_credited_to(rank, member, edit no_clues) { return member }
+
+    // One draw asks too little of each set to learn from, so it keeps no clues.
+    if @is_credited_to(rank, member, (_, set, drawn) => set.has(drawn)) { return member }
   }
 }
 
@@ -134,7 +138,7 @@ pub fn Union.estimate_size(self, edit rng: Rng, accuracy: Accuracy = Accuracy {}
 
   error = accuracy.error else default_size_error
   largest = @ranking.order.first() else return Estimate.exactly(Nat.zero())
-  var clues = List.filled(@sets.size, List<Int>())
+  var clues = List.filled(@sets.size, Clues())
 
   // All of the largest set is credited to it, so only the others are sampled. That keeps the
   // estimate between the largest size and the sum, with no clamping to bias it.
@@ -144,7 +148,10 @@ pub fn Union.estimate_size(self, edit rng: Rng, accuracy: Accuracy = Accuracy {}
     accuracy.risk,
     () => {
       rank = @ranking.pick_from(1, edit rng) else panic("a trial needs a candidate")
-      @is_credited_to(rank, @draw_from(@ranking.order[rank], edit rng), edit clues)
+      member = @draw_from(@ranking.order[rank], edit rng)
+      @is_credited_to(rank, member, (index, set, drawn) => {
+        set.has_given_clues(drawn, edit clues[index])
+      })
     },
     estimate => estimate.is_within(error, estimate.low),
   )
@@ -169,7 +176,7 @@ pub fn Union.estimate_contributions(
   }
 
   error = accuracy.error else default_contribution_error
-  var contributions = List<Estimate>(), clues = List.filled(@sets.size, List<Int>())
+  var contributions = List<Estimate>(), clues = List.filled(@sets.size, Clues())
 
   // Picking by size would never reach a small set, so each is sampled in turn.
   for index, size in @ranking.sizes {
@@ -258,7 +265,13 @@ internal fn Union.draw_from(self, index: Int, edit rng: Rng) -> S.Member {
 }
 
 // Whether a member of the set at this rank is in none of the sets that are ranked before it.
-fn Union.is_credited_to(self, rank: Int, member: S.Member, edit clues: [List<Int>]) -> Bool {
+// `has` asks one set about it, and is also given that set's index, for the sake of its clues.
+fn Union.is_credited_to(
+  self,
+  rank: Int,
+  member: S.Member,
+  has: fn(Int, S, S.Member) -> Bool,
+) -> Bool {
   proved require 0 <= rank < @sets.size and @sets[@ranking.order[rank]].has(member)
   claim result == (@credited_rank(member) == rank)
 
@@ -267,7 +280,8 @@ fn Union.is_credited_to(self, rank: Int, member: S.Member, edit clues: [List<Int
   for earlier in reverse 0..rank {
     invariant every asked in earlier..rank { not @sets[@ranking.order[asked]].has(member) }
 
-    if @is_in(@ranking.order[earlier], member, edit clues) { return false }
+    index = @ranking.order[earlier]
+    if has(index, @sets[index], member) { return false }
   }
 
   true
@@ -275,7 +289,7 @@ fn Union.is_credited_to(self, rank: Int, member: S.Member, edit clues: [List<Int
 
 // Whether a member of the set at this index is in no other set. The largest are the likeliest to
 // have it, so they're asked first.
-fn Union.is_only_in(self, index: Int, member: S.Member, edit clues: [List<Int>]) -> Bool {
+fn Union.is_only_in(self, index: Int, member: S.Member, edit clues: [Clues]) -> Bool {
   claim result == every other, set in @sets { other == index or not set.has(member) }
 
   for rank, other in @ranking.order {
@@ -283,18 +297,10 @@ fn Union.is_only_in(self, index: Int, member: S.Member, edit clues: [List<Int>])
       asked == index or not @sets[asked].has(member)
     }
 
-    if other != index and @is_in(other, member, edit clues) { return false }
+    if other != index and @sets[other].has_given_clues(member, edit clues[other]) { return false }
   }
 
   true
-}
-
-// Asks the set at this index, with its clues if any are being kept.
-inline fn Union.is_in(self, index: Int, member: S.Member, edit clues: [List<Int>]) -> Bool {
-  claim result == @sets[index].has(member)
-
-  if clues.is_empty() { return @sets[index].has(member) }
-  @sets[index].has_given_clues(member, edit clues[index])
 }
 
 // The one rank from which a member's draw is accepted, however many sets have it.

@@ -49,12 +49,14 @@ test "there's a draw unless every set is empty, and it's in a set" (
   }
 }
 
+fn asks_plainly<S: Drawable>(_index: Int, set: S, member: S.Member) -> Bool { set.has(member) }
+
 test "each member is credited to exactly one of its sets" (sets: List<Set<Small>>) {
   union = union_of(listed(sets))
-  var credited = List<Int>(), no_clues = List<List<Int>>()
+  var credited = List<Int>()
   for rank, index in union.ranking.order {
     credited.append(
-      union.sets[index].members.filter(member => union.is_credited_to(rank, member, edit no_clues))
+      union.sets[index].members.filter(member => union.is_credited_to(rank, member, asks_plainly))
     )
   }
 
@@ -249,10 +251,9 @@ test "however the sets overlap, all of a member's tries take at most one questio
   member: Small,
 ) with Questions = Listener {} {
   union = Union(ends.map(((a, b)) => Watched { low: min(a, b), high: max(a, b) }))
-  var clues = List.filled(ends.size, List<Int>())
   for rank, index in union.ranking.order {
     set = union.sets[index]
-    if set.low <= member <= set.high { _ = union.is_credited_to(rank, member, edit clues) }
+    if set.low <= member <= set.high { _ = union.is_credited_to(rank, member, asks_plainly) }
   }
 
   expect Questions.ask.calls.size <= union.sets.size
