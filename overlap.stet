@@ -9,11 +9,11 @@ import ./blocks
 import ./clues { Clues }
 import ./estimates { estimate_count }
 import ./exact/comparing
-import ./exact/searcher
 import ./exact/trimming
 import ./exact/verdicts
 import ./nesting
 import ./ranking { Ranking }
+import ./steps
 
 // A number between 0 and 1, not including either.
 pub type Fraction = estimates.Fraction
@@ -31,9 +31,10 @@ pub type Estimate = estimates.Estimate
 // Two indexes. The `set` adds nothing, because the one that it's `inside` has all of its members.
 pub type Redundancy = nesting.Redundancy
 
-// How many steps an exact answer may spend on each set, which can be zero. A step compares one side
-// of a box, or one fixed variable, with the part of the set that's being searched.
-pub type WorkLimit = searcher.WorkLimit
+// How many steps an exact answer may spend on each set, which can be zero. A step is one look at
+// one side of a box, or one fixed variable, whether to compare it with the part of the set that's
+// being searched, to choose where to split that part, or to join up what covers it.
+pub type WorkLimit = steps.WorkLimit
 
 pub const default_work_limit: WorkLimit = 100_000_000
 

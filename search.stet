@@ -9,12 +9,14 @@
 import ./blocks { Block, whole_axis }
 import ./boxes { Side }
 import ./covers { Cover, is_in }
+import ./steps { Steps }
 
 pub type Finding = gap(List<Int>) | covered(Set<Int>) | undecided
 
-// Looks for a point of the target that's in none of the blocks at the indexes in `others`. It takes
-// a step for each side that it compares with a region, and won't split one once the steps run out.
-pub fn search(target: Block, blocks: [Block], others: [Int], edit steps_left: Int) -> Finding {
+// Looks for a point of the target that's in none of the blocks at the indexes in `others`. It
+// spends steps on setting up, surveying, choosing cuts and joining covers, and gives up if they've
+// run out when it has to split a region.
+pub fn search(target: Block, blocks: [Block], others: [Int], edit steps: Steps) -> Finding {
   claim if result is :gap(point) {
     target.covers(point) and every index in others { not is_in(point, blocks, index) }
   }
@@ -27,12 +29,12 @@ pub fn search(target: Block, blocks: [Block], others: [Int], edit steps_left: In
     }
   }
 
-  var trail = Trail.new(target, blocks, others, edit steps_left)
+  var trail = Trail.new(target, blocks, others, edit steps)
   loop {
     invariant trail.holds(blocks, others)
 
     // Each answer is checked before it's given, so no proof depends on how the region is split.
-    match trail.survey(blocks, edit steps_left) {
+    match trail.survey(blocks, edit steps) {
       :corner_is_free => {
         point = trail.region.map(side => side.low)
         if not target.has(point) or others.any(index => blocks[index].has(point)) {
@@ -46,8 +48,8 @@ pub fn search(target: Block, blocks: [Block], others: [Int], edit steps_left: In
         return :covered(cover.by)
       }
       :crossed(crossing) => {
-        if steps_left <= 0 { return :undecided }
-        (axis, avoided) = trail.choose_cut(crossing, blocks, edit steps_left)
+        if steps.have_run_out() { return :undecided }
+        (axis, avoided) = trail.choose_cut(crossing, blocks, edit steps)
         trail.split(axis, avoided, none)
       }
     }
@@ -72,6 +74,8 @@ type Trail {
 // that the block limits, which saves looking up most of the others.
 data Cuts { low: Int = 0, high: Int = 0, axes: u64 = 0 }
 
+fn Cuts.count(self) -> Int { @low + @high }
+
 fn bit_for(axis: Int) -> u64 { u64(1) << (axis & 63) }
 
 // A live block's side on this axis, or none if it doesn't limit it.
@@ -82,11 +86,25 @@ inline fn Trail.side_of(self, index: Int, axis: Int, blocks: [Block]) -> Side? {
 // What the trail had before a split, and what covers its first part.
 data Split { axis: Int, side: Side, live_count: Int, undo_size: Int, first: Cover? }
 
+// How a split changed the region's side on one axis.
+data Narrowing { axis: Int, was: Side, now: Side }
+
 // The region's lowest corner is in no block, or the region is inside one, or it has to be split.
 type Survey = corner_is_free | inside(Int) | crossed(Crossing)
 
 // The block with the fewest cuts, and the same among those that have the region's lowest corner.
-data Crossing { simplest: Int, at_corner: Int }
+data Crossing { simplest: Fewest = Fewest {}, at_corner: Fewest = Fewest {} }
+
+fn Crossing.consider(edit self, index: Int, cuts: Cuts) {
+  found = Fewest { index, cut_count: cuts.count() }
+  if found.cut_count < @simplest.cut_count { @simplest = found }
+  if found.cut_count < @at_corner.cut_count and cuts.low == 0 { @at_corner = found }
+}
+
+// The first block with the fewest cuts so far. Until there's one, the count is more than any has.
+data Fewest { index: Int = 0, cut_count: Int = Int.max_value() }
+
+fn Fewest.is_found(self) -> Bool { @cut_count < Int.max_value() }
 
 // The trail only names the allowed blocks, and each cover that it has saved is true.
 spec fn Trail.holds(self, blocks: [Block], allowed: [Int]) -> Bool {
@@ -95,7 +113,7 @@ spec fn Trail.holds(self, blocks: [Block], allowed: [Int]) -> Bool {
   }
 }
 
-fn Trail.new(target: Block, blocks: [Block], others: [Int], edit steps_left: Int) -> Trail {
+fn Trail.new(target: Block, blocks: [Block], others: [Int], edit steps: Steps) -> Trail {
   claim result.holds(blocks, others)
 
   var region = List.filled(target.axis_count, whole_axis)
@@ -103,9 +121,10 @@ fn Trail.new(target: Block, blocks: [Block], others: [Int], edit steps_left: Int
 
   var candidates = List<Int>(), cuts = List.filled(blocks.size, Cuts {})
   for index in others {
-    if blocks[index].axis_count != target.axis_count { continue }
-    steps_left -= blocks[index].sides.size
-    cuts[index] = count_cuts(blocks[index], region) else continue
+    block = blocks[index]
+    if block.axis_count != target.axis_count { continue }
+    steps.spend_on_sides(block)
+    cuts[index] = count_cuts(block, region) else continue
     candidates.push(index)
   }
 
@@ -126,74 +145,82 @@ fn count_cuts(block: Block, region: [Side]) -> Cuts? {
   cuts
 }
 
-// Compares each live block with the side that the latest split narrowed, as it was and as it is. It
-// sets aside the blocks that now miss the region, and says what the rest make of it.
-fn Trail.survey(edit self, blocks: [Block], edit steps_left: Int) -> Survey {
+// Says what the live blocks make of the region, and stops at the first that it's inside. Each has
+// its cuts updated on the way, since a pass of its own for that is slower.
+fn Trail.survey(edit self, blocks: [Block], edit steps: Steps) -> Survey {
   claim every index in @candidates { (old @candidates).has(index) }
   claim if result is :inside(index) { (old @candidates).has(index) }
 
-  (axis, was, span) = match @splits.last() {
-    some(split) => (split.axis, split.side, @region[split.axis])
-    none => (0, whole_axis, whole_axis)
-  }
-
-  var simplest = 0, fewest = Int.max_value(), at_corner = 0, fewest_at_corner = Int.max_value()
-  var at = 0
+  (latest, was_live) = (@latest_narrowing(), @live_count)
+  var crossing = Crossing {}, at = 0
   while at < @live_count {
     index = @candidates[at]
-    steps_left -= 2
-    var cuts = @cuts[index]
-    if @side_of(index, axis, blocks) is some(side) {
-      if side.low > span.high or side.high < span.low {
-        @live_count -= 1
-        @candidates.swap(at, @live_count)
-        continue
-      }
-
-      cuts.low -= Int(was.low < side.low <= span.low)
-      cuts.high -= Int(span.high <= side.high < was.high)
-      if cuts != @cuts[index] { @undo.push((index, replace(edit @cuts[index], cuts))) }
+    cuts = @update_cuts(index, latest, blocks) else {
+      @set_aside(at)
+      continue
     }
 
-    count = cuts.low + cuts.high
-    if count == 0 {
-      steps_left -= blocks[index].sides.size  // Its cover is about to be compared with another.
+    if cuts.count() == 0 {
+      set_aside_count = was_live - @live_count
+      steps.spend_on_survey(set_aside_count + at + 1)  // The later ones were never looked at.
+      steps.spend_on_sides(blocks[index])  // This pays for joining its cover with another.
       return :inside(index)
     }
 
-    if count < fewest { (simplest, fewest) = (index, count) }
-    if count < fewest_at_corner and cuts.low == 0 { (at_corner, fewest_at_corner) = (index, count) }
+    crossing.consider(index, cuts)
     at += 1
   }
 
-  if fewest_at_corner == Int.max_value() { return :corner_is_free }
-  :crossed(Crossing { simplest, at_corner })
+  steps.spend_on_survey(was_live)
+  if crossing.at_corner.is_found() { :crossed(crossing) } else { :corner_is_free }
+}
+
+// Returns none before the first split, when the cuts are as `Trail.new` counted them.
+fn Trail.latest_narrowing(self) -> Narrowing? {
+  split = try @splits.last()
+  Narrowing { axis: split.axis, was: split.side, now: @region[split.axis] }
+}
+
+// Stops counting the ends of a live block that no longer cut the region. Returns its cuts, or none
+// if it now misses the region.
+inline fn Trail.update_cuts(edit self, index: Int, latest: Narrowing?, blocks: [Block]) -> Cuts? {
+  var cuts = @cuts[index]
+  Narrowing { axis, was, now } = latest else return cuts
+  side = @side_of(index, axis, blocks) else return cuts
+  if side.low > now.high or side.high < now.low { return none }
+
+  cuts.low -= Int(was.low < side.low <= now.low)
+  cuts.high -= Int(now.high <= side.high < was.high)
+  if cuts != @cuts[index] { @undo.push((index, replace(edit @cuts[index], cuts))) }
+  cuts
+}
+
+// Moves the candidate at this position out of the live ones, and the last of those into its place.
+inline fn Trail.set_aside(edit self, at: Int) {
+  @live_count -= 1
+  @candidates.swap(at, @live_count)
 }
 
 // Returns an axis to split on, and a side there that the first part has to avoid.
-fn Trail.choose_cut(
-  self,
-  crossing: Crossing,
-  blocks: [Block],
-  edit steps_left: Int,
-) -> (Int, Side) {
+fn Trail.choose_cut(self, crossing: Crossing, blocks: [Block], edit steps: Steps) -> (Int, Side) {
   // One cut leaves no choice, so that's always worth making. And every block cuts the axis that a
   // seam is on, so only the simplest one's axes need to be tried.
-  cuts = @cuts[crossing.simplest]
-  steps_left -= blocks[crossing.simplest].sides.size
-  for axis, side in blocks[crossing.simplest].sides {
+  simplest = blocks[crossing.simplest.index]
+  steps.spend_on_sides(simplest)
+  for axis, side in simplest.sides {
     if @region[axis].is_inside(side) { continue }
-    if cuts.low + cuts.high == 1 { return (axis, side) }
-    if @below_seam(axis, blocks, edit steps_left) is some(below) { return (axis, below) }
+    if crossing.simplest.cut_count == 1 { return (axis, side) }
+    if @below_seam(axis, blocks, edit steps) is some(below) { return (axis, below) }
   }
 
   // Otherwise, only a block that has the corner is in the way of a gap. Step past whichever of its
   // ends goes through the fewest others.
   var best: (Int, Side)? = none, fewest = Int.max_value()
-  steps_left -= blocks[crossing.at_corner].sides.size
-  for axis, side in blocks[crossing.at_corner].sides {
+  at_corner = blocks[crossing.at_corner.index]
+  steps.spend_on_sides(at_corner)
+  for axis, side in at_corner.sides {
     if @region[axis].is_inside(side) { continue }
-    steps_left -= @live_count
+    steps.spend_on_lookups(@live_count)
     severed = @candidates[..@live_count].count(index => {
       other = @side_of(index, axis, blocks) else return true
       other.low <= side.high < other.high
@@ -206,11 +233,11 @@ fn Trail.choose_cut(
 }
 
 // The part of the region's side that's below the lowest seam on this axis, if it has one.
-fn Trail.below_seam(self, axis: Int, blocks: [Block], edit steps_left: Int) -> Side? {
+fn Trail.below_seam(self, axis: Int, blocks: [Block], edit steps: Steps) -> Side? {
   span = @region[axis]
   var sides = List<Side>()
   for index in @candidates[..@live_count] {
-    steps_left -= 1
+    steps.spend_on_lookups(1)
     side = blocks[index].side(axis)
     if span.is_inside(side) { return none }
     sides.push(side)

@@ -3,10 +3,34 @@ import ./boxes { Box }
 import ./helpers { Few, box_of, pigeonholes }
 
 // Searches the first set among all the others.
-fn search_first<S: blocks.BoxLike>(sets: [S], limit: Int) -> Finding {
-  var steps_left = limit
+fn search_first_with<S: blocks.BoxLike>(sets: [S], edit steps: Steps) -> Finding {
   others = List.filled_by(sets.size - 1, at => at + 1)
-  search(sets[0].block(), sets.map(set => set.block()), others, edit steps_left)
+  search(sets[0].block(), sets.map(set => set.block()), others, edit steps)
+}
+
+fn search_first<S: blocks.BoxLike>(sets: [S], limit: Size) -> Finding {
+  var steps = Steps(limit)
+  search_first_with(sets, edit steps)
+}
+
+fn steps_to_search_first<S: blocks.BoxLike>(sets: [S]) -> Int {
+  var steps = Steps(1_000_000)
+  _ = search_first_with(sets, edit steps)
+  1_000_000 - steps.left
+}
+
+// A caller's limit decides the same sets from one version to the next only while these hold.
+test "a search takes just this many steps" {
+  // Setting up goes through the sides of each set of the same length.
+  expect steps_to_search_first([Box([(2, 5)]), Box([(0, 1)]), Box([(0, 9), (0, 9)])]) == 1
+
+  // A survey takes two for each set, until it comes to one that covers, and pays for its sides.
+  expect steps_to_search_first([Box([(2, 5)]), Box([(3, 9)])]) == 1 + 2
+  expect steps_to_search_first([Box([(2, 5)]), Box([(0, 9)]), Box([(3, 9)])]) == 2 + 2 + 1
+
+  // These take one split, and then many, both at seams and through other sets.
+  expect steps_to_search_first([Box([(2, 5)]), Box([(0, 3)]), Box([(4, 9)])]) == 17
+  expect steps_to_search_first([PartialAssignment(12, [])].list() + pigeonholes(3)) == 1786
 }
 
 test "a gap is in the target alone, and a cover has each of its points" (

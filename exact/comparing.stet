@@ -1,8 +1,9 @@
 // Looks for a member that one union has and another lacks.
 import ../blocks { BoxLike }
 import ../indexes { indexes_below }
+import ../steps { WorkLimit }
 import ./membership { is_in_any }
-import ./searcher { Searcher, WorkLimit }
+import ./searcher { Searcher }
 
 // What one union has that another lacks: this member at least, or nothing at all.
 pub type Difference<Member> = member(Member) | nothing | undecided

@@ -2,9 +2,8 @@
 // hides what another would show.
 import ../blocks { Block, BoxLike, stands_for }
 import ../search { Finding, search }
+import ../steps { Steps, WorkLimit }
 import ./membership { is_covered, is_in_set, is_only_in }
-
-pub type WorkLimit = Int where it >= 0
 
 pub type Searcher<S: BoxLike> {
   pub readonly sets: [S],
@@ -22,8 +21,8 @@ pub fn Searcher.new(sets: [S], limit: WorkLimit) -> Searcher<S> {
 
 // Looks for a point of the target that's in none of the sets at the indexes in `others`.
 pub fn Searcher.search_block(self, target: Block, others: [Int]) -> Finding {
-  var steps_left: Int = @limit
-  search(target, @blocks, others, edit steps_left)
+  var steps = Steps(@limit)
+  search(target, @blocks, others, edit steps)
 }
 
 // Does the same for one of its own sets, and says what that shows of the set's members.

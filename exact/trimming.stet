@@ -5,8 +5,9 @@ import ../blocks { BoxLike }
 import ../indexes { all_but, ascends, in_order, indexes_below, is_part_of }
 import ../nesting { without_redundant }
 import ../search { search }
+import ../steps { WorkLimit }
 import ./membership { is_covered, is_in_any, is_in_set, is_only_in }
-import ./searcher { Searcher, WorkLimit }
+import ./searcher { Searcher }
 
 // Every set is in one of these lists, which both ascend by index.
 pub data Trimming<Member> { deleted: List<Int>, kept: List<Kept<Member>> }

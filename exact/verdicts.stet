@@ -3,8 +3,9 @@ import ../blocks { Block, BoxLike }
 import ../covers { is_in }
 import ../indexes { all_but, ascends, indexes_below }
 import ../search { search }
+import ../steps { Steps, WorkLimit }
 import ./membership { is_covered, is_only_in }
-import ./searcher { Searcher, WorkLimit }
+import ./searcher { Searcher }
 
 // A set is needed for a member that no other has, or is covered by the sets at these indexes.
 pub type Verdict<Member> = needed(Member) | covered(List<Int>) | undecided
@@ -40,12 +41,12 @@ fn verdict_on<S: BoxLike>(index: Int, searcher: Searcher<S>) -> Verdict<S.Member
 
   blocks = searcher.blocks
   others = all_but(indexes_below(blocks.size), index)
-  var steps_left: Int = searcher.limit
-  match search(blocks[index], blocks, others, edit steps_left) {
+  var steps = Steps(searcher.limit)
+  match search(blocks[index], blocks, others, edit steps) {
     :gap(point) => :needed(S.member_at(point))
     :covered(by) => {
       named = others.filter(other => by.has(other))
-      kept = pared(blocks[index], blocks, named, edit steps_left) else return :undecided
+      kept = pared(blocks[index], blocks, named, edit steps) else return :undecided
       prove every other in kept { not can_do_without(other, index, kept, searcher.sets) } by {
         cannot_be_left_out(other, index, kept, searcher)
       }
@@ -58,7 +59,7 @@ fn verdict_on<S: BoxLike>(index: Int, searcher: Searcher<S>) -> Verdict<S.Member
 
 // Takes the indexes of blocks that cover the target, and leaves out each that the rest can do
 // without. Returns none if the steps run out first.
-fn pared(target: Block, blocks: [Block], named: [Int], edit steps_left: Int) -> List<Int>? {
+fn pared(target: Block, blocks: [Block], named: [Int], edit steps: Steps) -> List<Int>? {
   proved require ascends(named) and is_cover(named, target, blocks)
   claim if result is some(kept) {
     ascends(kept) and is_cover(kept, target, blocks) and every index in kept {
@@ -76,7 +77,7 @@ fn pared(target: Block, blocks: [Block], named: [Int], edit steps_left: Int) -> 
 
     // Leaving a block out can only uncover its own part of the target.
     rest = all_but(kept, index)
-    match search(target.intersection(blocks[index]), blocks, rest, edit steps_left) {
+    match search(target.intersection(blocks[index]), blocks, rest, edit steps) {
       :gap(_) => {}
       :covered(_) => kept = rest
       :undecided => return none
