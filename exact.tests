@@ -116,8 +116,33 @@ fn is_covered<S: BoxLike>(sets: [S], index: Int, by: [Int], cases: [S.Member]) -
   cases.all(case => not sets[index].has(case) or by.any(other => sets[other].has(case)))
 }
 
-fn is_only_in<S: BoxLike>(sets: [S], index: Int, member: S.Member) -> Bool {
-  sets[index].has(member) and sets.count(set => set.has(member)) == 1
+// Whether, of the sets at `among`, just this one has the member.
+fn alone_has<S: BoxLike>(sets: [S], index: Int, among: [Int], member: S.Member) -> Bool {
+  among.filter(other => sets[other].has(member)) == [index]
+}
+
+fn indexes_of<S>(sets: [S]) -> List<Int> { List.filled_by(sets.size, index => index) }
+
+fn kept_in<Member>(trimming: Trimming<Member>) -> List<Int> { trimming.kept.map(each => each.set) }
+
+fn undecided_in<Member>(trimming: Trimming<Member>) -> List<Int> {
+  trimming.kept.filter_map(each => if each.reason is :undecided { each.set } else { none })
+}
+
+// Whether each set that's kept as needed has a member that no other kept set has.
+fn has_true_members<S: BoxLike>(sets: [S], trimming: Trimming<S.Member>) -> Bool {
+  kept = kept_in(trimming)
+  trimming.kept.all(each => match each.reason {
+    :needed(member) => alone_has(sets, each.set, kept, member)
+    :undecided => true
+  })
+}
+
+// Whether just these sets are kept, and all are truly needed.
+fn keeps_as_needed<S: BoxLike>(union: Union<S>, trimming: Trimming<S.Member>, kept: [Int]) -> Bool {
+  kept_in(trimming) == kept
+    and undecided_in(trimming).is_empty()
+    and has_true_members(union.sets, trimming)
 }
 
 fn expect_right_verdicts<S: BoxLike>(union: Union<S>, cases: [S.Member]) {
@@ -133,7 +158,7 @@ fn expect_right_verdicts<S: BoxLike>(union: Union<S>, cases: [S.Member]) {
     expect verdicts.size == sets.size
     for index, verdict in verdicts {
       match verdict {
-        :needed(member) => expect is_only_in(sets, index, member)
+        :needed(member) => expect alone_has(sets, index, indexes_of(sets), member)
         :covered(by) => {
           expect by.is_sorted() and not by.has(index) and is_covered(sets, index, by, cases)
           expect (by.size == 1) == is_nested[index]
@@ -201,7 +226,8 @@ test "a verdict can name 400 sets" {
     if is_inner_tile(tile) {
       expect verdicts[tile] == :covered([400])
     } else {
-      expect verdicts[tile] is :needed(point) and is_only_in(union.sets, tile, point)
+      expect verdicts[tile] is :needed(point)
+        and alone_has(union.sets, tile, indexes_of(union.sets), point)
     }
   }
 }
@@ -219,35 +245,63 @@ fn is_plainly_redundant<S: BoxLike>(sets: [S], index: Int, cases: [S.Member]) ->
   })
 }
 
-// Trims the slow way, by listing every case. It keeps the sets that were undecided.
-fn plainly_kept<S: BoxLike>(union: Union<S>, undecided: [Int], cases: [S.Member]) -> List<Int> {
-  var kept = List.filled_by(union.sets.size, index => index)
-  kept.retain(index => not is_plainly_redundant(union.sets, index, cases))
-  for set in kept.reversed() {
-    others = kept.filter(index => index != set)
-    if not undecided.has(set) and is_covered(union.sets, set, others, cases) { kept = others }
+// Tries sets from last to first, and deletes each whose cases are all in the others still there.
+fn left_after_deleting<S: BoxLike>(
+  sets: [S],
+  tried: [Int],
+  among: [Int],
+  cases: [S.Member],
+) -> List<Int> {
+  var left = copy among
+  for set in tried.reversed() {
+    others = left.filter(index => index != set)
+    if is_covered(sets, set, others, cases) { left = others }
   }
 
-  kept
+  left
+}
+
+// Trims the slow way, by listing every case. It keeps the sets that were undecided.
+fn plainly_kept<S: BoxLike>(sets: [S], undecided: [Int], cases: [S.Member]) -> List<Int> {
+  outermost = indexes_of(sets).filter(index => not is_plainly_redundant(sets, index, cases))
+  left_after_deleting(sets, outermost.filter(index => not undecided.has(index)), outermost, cases)
+}
+
+// What a planner relies on at any limit, however trimming goes about it.
+fn expect_harmless<S: BoxLike>(
+  sets: [S],
+  trimming: Trimming<S.Member>,
+  named: [Int],
+  limit: WorkLimit,
+  cases: [S.Member],
+) {
+  (kept, undecided) = (kept_in(trimming), undecided_in(trimming))
+  expect trimming.deleted == indexes_of(sets).filter(index => not kept.has(index))
+  expect has_true_members(sets, trimming)
+  expect limit < default_work_limit or undecided.is_empty()
+
+  // No case is lost, and no unnamed set goes on account of a named one that's undecided.
+  reliable = kept.filter(index => not (named.has(index) and undecided.has(index)))
+  for set in trimming.deleted {
+    expect is_covered(sets, set, if named.has(set) { kept } else { reliable }, cases)
+  }
+
+  // No named set is called needed where the unnamed ones do its job.
+  unnamed = indexes_of(sets).filter(index => not named.has(index))
+  for set in named.filter(index => kept.has(index)) {
+    expect not unnamed.any(other => sets[set].is_inside(sets[other]))
+    expect undecided.has(set) or not is_covered(sets, set, unnamed, cases)
+  }
 }
 
 fn expect_right_trimmings<S: BoxLike>(union: Union<S>, cases: [S.Member]) {
   sets = union.sets
-  indexes = List.filled_by(sets.size, index => index)
   expect union.redundant_sets().map(found => found.set)
-    == indexes.filter(index => is_plainly_redundant(sets, index, cases))
+    == indexes_of(sets).filter(index => is_plainly_redundant(sets, index, cases))
   for limit in rising_limits {
     trimming = union.trim(limit)
-    kept = trimming.kept.map(each => each.set)
-    expect kept == plainly_kept(union, undecided_in(trimming), cases)
-    expect trimming.deleted == indexes.filter(index => not kept.has(index))
-    expect trimming.deleted.all(index => is_covered(sets, index, kept, cases))
-    for each in trimming.kept {
-      match each.reason {
-        :needed(member) => expect kept.filter(index => sets[index].has(member)) == [each.set]
-        :undecided => expect limit < default_work_limit
-      }
-    }
+    expect kept_in(trimming) == plainly_kept(sets, undecided_in(trimming), cases)
+    expect_harmless(sets, trimming, [], limit, cases)
   }
 }
 
@@ -272,7 +326,7 @@ expect intervals([]).trim() == Trimming { deleted: [], kept: [] }
 
 test "trimming keeps enough of the sets that cover each other" {
   trimming = five_intervals().trim()
-  expect trimming.deleted == [2, 3, 4] and trimming.kept.map(each => each.set) == [0, 1]
+  expect trimming.deleted == [2, 3, 4] and kept_in(trimming) == [0, 1]
   expect trimming.kept[0].reason is :needed([x]) and 0 <= x <= 9
   expect trimming.kept[1].reason is :needed([x]) and 10 <= x <= 19
 }
@@ -288,21 +342,18 @@ test "trimming deletes the redundant tiles first, so the set that they covered i
   trimming = union.trim()
   expect trimming.deleted == List.filled_by(400, tile => tile).filter(is_inner_tile)
   expect trimming.kept.last() is some(Kept { set: 400, reason: :needed(point) })
-    and union.sets[400].has(point)
-    and trimming.kept.count(each => union.sets[each.set].has(point)) == 1
+    and alone_has(union.sets, 400, kept_in(trimming), point)
 }
 
-// Trims a union of just the sets at `left`, and words its answer in the whole list's indexes.
-fn trimmed_alone<S: BoxLike + Copy of Copy>(
+// Trims a union of just the sets at `left`, and lists what it keeps by the whole list's indexes.
+fn kept_alone<S: BoxLike + Copy of Copy>(
   sets: [S],
   left: [Int],
   limit: WorkLimit,
-) -> Trimming<S.Member> {
-  kept = Union(left.map(index => sets[index]))
+) -> List<Kept<S.Member>> {
+  Union(left.map(index => sets[index]))
     .trim(limit).kept
     .map(each => Kept { set: left[each.set], reason: each.reason })
-  indexes = List.filled_by(sets.size, index => index)
-  Trimming { deleted: indexes.filter(index => not kept.any(each => each.set == index)), kept }
 }
 
 // What only this set has, as far as comparing it with the others can tell at this limit.
@@ -316,82 +367,71 @@ fn lost_without<S: BoxLike + Copy>(
   Union([sets[set]]).compare(Union(others), limit).only_here
 }
 
-// A named set has to go at just the limits where comparing it with the rest finds nothing, and is
-// undecided at just those where that is. The other sets are trimmed without either kind.
+// The named sets that retiring leaves undecided, and the `rest` that it leaves. Both ascend.
+data Retirement { undecided: List<Int>, rest: List<Int> }
+
+// Retires the slow way. A named set goes at just the limits where comparing it with the others
+// finds nothing, and is undecided at just those where that is.
+fn plainly_retired<S: BoxLike + Copy>(sets: [S], named: [Int], limit: WorkLimit) -> Retirement {
+  var left = indexes_of(sets), undecided = List<Int>()
+  for set in named.reversed() {
+    match lost_without(set, left, sets, limit) {
+      :nothing => left.retain(index => index != set)
+      :undecided => undecided.insert(0, set)
+      :member(_) => {}
+    }
+  }
+
+  Retirement { rest: left.filter(index => not undecided.has(index)), undecided }
+}
+
+// With enough steps, the model retires just the sets that the listed cases say it should.
+fn expect_right_model<S: BoxLike + Copy>(sets: [S], named: [Int], cases: [S.Member]) {
+  expect plainly_retired(sets, named, default_work_limit).rest
+    == left_after_deleting(sets, named, indexes_of(sets), cases)
+}
+
+// The other sets are trimmed as a union of them alone would be.
+fn expect_rest_trimmed_alone<S: BoxLike + Copy of Equal + Copy>(
+  sets: [S],
+  trimming: Trimming<S.Member>,
+  named: [Int],
+  retired: Retirement,
+  limit: WorkLimit,
+) {
+  (kept, alone) = (kept_in(trimming), kept_alone(sets, retired.rest, limit))
+  expect kept == (alone.map(each => each.set) + retired.undecided).sorted()
+
+  // A reason only changes if an undecided named set has its member, or the set itself is named.
+  for each in alone {
+    match each.reason {
+      :needed(member) if retired.undecided.any(index => sets[index].has(member)) => {
+        is_needed = named.has(each.set) or lost_without(each.set, kept, sets, limit) is :member(_)
+        expect undecided_in(trimming).has(each.set) != is_needed
+      }
+      :undecided if named.has(each.set) => {}
+      else => expect trimming.kept.has(each)
+    }
+  }
+}
+
 fn expect_right_retirements<S: BoxLike + Copy of Equal + Copy>(
   union: Union<S>,
   cases: [S.Member],
   edit rng: Rng,
 ) {
   sets = union.sets
-  indexes = List.filled_by(sets.size, index => index)
-  named = indexes.filter(_ => rng.chance(0.4))
+  named = indexes_of(sets).filter(_ => rng.chance(0.4))
   var jumbled = named + named.filter(_ => rng.chance(0.5))
   rng.shuffle(edit jumbled)
 
+  expect_right_model(sets, named, cases)
   for limit in rising_limits {
-    var left = copy indexes, unsettled = List<Int>()
-    for set in named.reversed() {
-      others = left.filter(index => index != set)
-      lost = lost_without(set, left, sets, limit)
-      if limit == default_work_limit {
-        expect (lost is :nothing) == is_covered(sets, set, others, cases)
-      }
-
-      if lost is :nothing { left = others }
-      if lost is :undecided { unsettled.push(set) }
-    }
-
-    trimming = union.trim(limit, named)
+    (trimming, retired) = (union.trim(limit, named), plainly_retired(sets, named, limit))
     expect trimming == union.trim(limit, jumbled)
-    alone = trimmed_alone(sets, left.filter(index => not unsettled.has(index)), limit)
-    kept = trimming.kept.map(each => each.set)
-    expect kept == (alone.kept.map(each => each.set) + unsettled).sorted()
-    expect trimming.deleted == indexes.filter(index => not kept.has(index))
-    expect undecided_in(trimming).filter(set => named.has(set)) == unsettled.reversed()
-
-    // A reason only changes if an undecided named set has its member, or the set itself is named.
-    for each in alone.kept {
-      match each.reason {
-        :needed(member) if unsettled.any(index => sets[index].has(member)) => {
-          is_needed = named.has(each.set) or lost_without(each.set, kept, sets, limit) is :member(_)
-          expect undecided_in(trimming).has(each.set) != is_needed
-        }
-        :undecided if named.has(each.set) => {}
-        else => expect trimming.kept.has(each)
-      }
-    }
-
-    expect_harmless(sets, trimming, named, cases)
-    expect limit < default_work_limit or undecided_in(trimming).is_empty()
-  }
-}
-
-// What a planner relies on at any limit, however trimming goes about it.
-fn expect_harmless<S: BoxLike>(
-  sets: [S],
-  trimming: Trimming<S.Member>,
-  named: [Int],
-  cases: [S.Member],
-) {
-  (kept, undecided) = (trimming.kept.map(each => each.set), undecided_in(trimming))
-  for each in trimming.kept {
-    if each.reason is :needed(member) {
-      expect kept.filter(index => sets[index].has(member)) == [each.set]
-    }
-  }
-
-  // No case is lost, and no unnamed set goes on account of a named one that's undecided.
-  reliable = kept.filter(index => not (named.has(index) and undecided.has(index)))
-  for set in trimming.deleted {
-    expect is_covered(sets, set, if named.has(set) { kept } else { reliable }, cases)
-  }
-
-  // No named set is called needed where the unnamed ones do its job.
-  unnamed = List.filled_by(sets.size, index => index).filter(index => not named.has(index))
-  for set in named.filter(index => kept.has(index)) {
-    expect not unnamed.any(other => sets[set].is_inside(sets[other]))
-    expect undecided.has(set) or not is_covered(sets, set, unnamed, cases)
+    expect undecided_in(trimming).filter(set => named.has(set)) == retired.undecided
+    expect_rest_trimmed_alone(sets, trimming, named, retired, limit)
+    expect_harmless(sets, trimming, named, limit, cases)
   }
 }
 
@@ -415,14 +455,6 @@ test "retiring tangled sets agrees with their listed members" (seed: Int) {
 }
 
 fn broad_and_halves() -> Union<Box> { intervals([(0, 19), (0, 9), (10, 19)]) }
-
-// Whether just these sets are kept, each with a member that none of the others has.
-fn keeps_as_needed<S: BoxLike>(union: Union<S>, trimming: Trimming<S.Member>, kept: [Int]) -> Bool {
-  trimming.kept.map(each => each.set) == kept and trimming.kept.all(each => {
-    each.reason is :needed(member)
-      and kept.filter(index => union.sets[index].has(member)) == [each.set]
-  })
-}
 
 test "a broad set is retired in favor of the sets inside it, but only if it's named" {
   union = broad_and_halves()
@@ -486,10 +518,6 @@ test "of named sets that rely on each other, the later one is retired" {
   expect intervals([(0, 9), (0, 9)]).trim(retire: retire).deleted == [1]
   expect broad_and_halves().trim(retire: retire).deleted == [1, 2]
   expect intervals([(0, 9), (0, 19), (10, 19)]).trim(retire: retire).deleted == [1]
-}
-
-fn undecided_in<Member>(trimming: Trimming<Member>) -> List<Int> {
-  trimming.kept.filter_map(each => if each.reason is :undecided { each.set } else { none })
 }
 
 test "a named set that reaches the limit is undecided, and its replacements stay" {
@@ -624,7 +652,7 @@ test "equal unions get identical answers at every limit" (small: List<SmallAssig
   for union in [assignments_of(small), tangled_assignments(edit rng)] {
     other = tangled_assignments(edit rng)
     (twin, other_twin) = (rewritten(union, edit rng), rewritten(other, edit rng))
-    named = List.filled_by(union.sets.size, index => index).filter(_ => rng.chance(0.3))
+    named = indexes_of(union.sets).filter(_ => rng.chance(0.3))
     expect twin.sets == union.sets
     for limit in rising_limits {
       expect twin.verdicts(limit) == union.verdicts(limit)
