@@ -1,15 +1,19 @@
 import ./assignments { PartialAssignment }
 import ./boxes { Box }
-import ./helpers { Few, assignment_of, box_of }
+import ./helpers { Below, assignment_of, box_of }
 
-test "a box's block has the same points" (ends: [(Few, Few); 2], x: Few, y: Few) {
+test "a box's block has the same points" (
+  ends: [(Below<4>, Below<4>); 2],
+  x: Below<4>,
+  y: Below<4>,
+) {
   box = box_of(ends)
   expect box.block().has([x, y]) == box.has(Box.member_at([x, y]))
   expect not box.block().has([x]) and not box.block().has([x, y, 0])
 }
 
 test "an assignment's block has the points that stand for its members" (
-  fixed: Map<Few, Bool>,
+  fixed: Map<Below<4>, Bool>,
   point: [Int; 4],
 ) {
   set = assignment_of(fixed)
@@ -17,15 +21,18 @@ test "an assignment's block has the points that stand for its members" (
 }
 
 test "the blocks of boxes nest as the boxes do" (
-  a: [(Few, Few); 2],
-  b: [(Few, Few); 2],
-  size: Few,
+  a: [(Below<4>, Below<4>); 2],
+  b: [(Below<4>, Below<4>); 2],
+  size: Below<4>,
 ) {
   (inner, outer) = (box_of(a), box_of(b[..size % 3]))
   expect inner.block().is_inside(outer.block()) == inner.is_inside(outer)
 }
 
-test "the blocks of assignments nest as the assignments do" (a: Map<Few, Bool>, b: Map<Few, Bool>) {
+test "the blocks of assignments nest as the assignments do" (
+  a: Map<Below<4>, Bool>,
+  b: Map<Below<4>, Bool>,
+) {
   (inner, outer) = (assignment_of(a), assignment_of(b))
   expect inner.block().is_inside(outer.block()) == inner.is_inside(outer)
 }

@@ -1,7 +1,5 @@
 import random
-import ./helpers { is_plausible, is_uniform, nat }
-
-const every_int = (Int.min_value(), Int.max_value())
+import ./helpers { every_int, is_plausible, is_uniform, nat }
 
 expect Box([(1, 3), (-2, 2)]).size() == nat(15)
 expect Box([(7, 7)]).size() == nat(1)

@@ -31,33 +31,15 @@ pub fn chance_of_fluke(seen: F64, rate: F64, trials: Int) -> F64 {
   per_trial.pow(F64(trials))
 }
 
-// Generated sets have few possible members, so that they often overlap.
-pub type Few = Int where 0 <= it < 4
+pub const every_int = (Int.min_value(), Int.max_value())
 
-pub fn box_of(ends: [(Few, Few)]) -> Box { Box(ends.map(((a, b)) => (min(a, b), max(a, b)))) }
+// Generated sets take their numbers from a short range, so that they often overlap.
+pub type Below<limit> = Int where 0 <= it < limit
 
-pub fn assignment_of(fixed: Map<Few, Bool>) -> PartialAssignment {
-  PartialAssignment(4, fixed.map((variable, value) => (Int(variable), value)))
+pub fn box_of(ends: [(Below<4>, Below<4>)]) -> Box {
+  Box(ends.map(((a, b)) => (min(a, b), max(a, b))))
 }
 
-// Every assignment is in one of these sets, since the pigeons are one more than the holes. Showing
-// that by splitting takes a number of steps that grows as the factorial of the holes.
-pub fn pigeonholes(holes: Size) -> List<PartialAssignment> {
-  variable_count = (holes + 1) * holes
-  var sets = List<PartialAssignment>()
-  for pigeon in 0..=holes {
-    homeless = List.filled_by(holes, hole => (holes * pigeon + hole, false))
-    sets.push(PartialAssignment(variable_count, homeless))
-  }
-
-  for hole in 0..holes {
-    for second in 0..=holes {
-      for first in 0..second {
-        sharing = [(holes * first + hole, true), (holes * second + hole, true)]
-        sets.push(PartialAssignment(variable_count, sharing))
-      }
-    }
-  }
-
-  sets
+pub fn assignment_of(fixed: Map<Below<4>, Bool>) -> PartialAssignment {
+  PartialAssignment(4, fixed.map((variable, value) => (Int(variable), value)))
 }

@@ -3,7 +3,7 @@ import sim
 import tasks
 import ./assignments { PartialAssignment }
 import ./boxes { Box }
-import ./helpers { chance_of_fluke, int, is_plausible, is_uniform, nat, ratio }
+import ./helpers { Below, chance_of_fluke, int, is_plausible, is_uniform, nat, ratio }
 
 // A set of the caller's own, which is small enough to list, and may be empty.
 data Listed { members: List<Int> }
@@ -18,10 +18,9 @@ Listed is Drawable {
 
 fn union_of(lists: [List<Int>]) -> Union<Listed> { Union(lists.map(members => Listed { members })) }
 
-// Generated sets have few possible members, so that they often overlap.
-type Small = Int where 0 <= it < 12
-
-fn listed(sets: [Set<Small>]) -> List<List<Int>> { sets.map(set => set.map(member => Int(member))) }
+fn listed(sets: [Set<Below<12>>]) -> List<List<Int>> {
+  sets.map(set => set.map(member => Int(member)))
+}
 
 // The plain way to find a union.
 fn all_members(lists: [List<Int>]) -> Set<Int> { Set.of(lists.flat_map(members => copy members)) }
@@ -38,7 +37,7 @@ fn frequencies<T: Key + Copy + Owned>(draws: [T]) -> List<Int> {
 }
 
 test "there's a draw unless every set is empty, and it's in a set" (
-  sets: List<Set<Small>>,
+  sets: List<Set<Below<12>>>,
   seed: Int,
 ) {
   var rng = random.new(seed)
@@ -51,7 +50,7 @@ test "there's a draw unless every set is empty, and it's in a set" (
 
 fn asks_plainly<S: Drawable>(_index: Int, set: S, member: S.Member) -> Bool { set.has(member) }
 
-test "each member is credited to exactly one of its sets" (sets: List<Set<Small>>) {
+test "each member is credited to exactly one of its sets" (sets: List<Set<Below<12>>>) {
   union = union_of(listed(sets))
   var credited = List<Int>()
   for rank, index in union.ranking.order {
@@ -121,7 +120,7 @@ test "a set of the caller's own can draw evenly with random_below" {
 const rough = Accuracy { error: 0.2, risk: 1e-12 }
 
 test "the size estimate is close, and between the largest set and the sum" (
-  sets: List<Set<Small>>,
+  sets: List<Set<Below<12>>>,
   seed: Int,
 ) {
   var rng = random.new(seed)
@@ -170,7 +169,7 @@ test "estimates are right on average, and miss no more often than the risk allow
 }
 
 test "a set's contribution is close to what the union would lose without it" (
-  sets: List<Set<Small>>,
+  sets: List<Set<Below<12>>>,
   seed: Int,
 ) {
   var rng = random.new(seed)
@@ -247,8 +246,8 @@ test "a trial takes only a few questions when the sets form two groups of near c
 // On average, a draw tries each of a member's sets once for each time that it returns the member.
 // So this limits a draw to one question for each set, and an estimate's trials are the same tries.
 test "however the sets overlap, all of a member's tries take at most one question for each set" (
-  ends: List<(Small, Small)>,
-  member: Small,
+  ends: List<(Below<12>, Below<12>)>,
+  member: Below<12>,
 ) with Questions = Listener {} {
   union = Union(ends.map(((a, b)) => Watched { low: min(a, b), high: max(a, b) }))
   for rank, index in union.ranking.order {
@@ -453,9 +452,7 @@ fn expect_right_report(report: [Redundancy], members: [Set<Int>]) {
   expect reported == expected
 }
 
-type Coordinate = Int where 0 <= it < 3
-
-test "the report on boxes matches their listed points" (corners: List<[Coordinate; 4]>) {
+test "the report on boxes matches their listed points" (corners: List<[Below<3>; 4]>) {
   boxes =
     corners.map(([x1, x2, y1, y2]) => Box([(min(x1, x2), max(x1, x2)), (min(y1, y2), max(y1, y2))]))
   cells = List.filled_by(9, cell => cell)
@@ -464,7 +461,7 @@ test "the report on boxes matches their listed points" (corners: List<[Coordinat
 }
 
 test "the report on partial assignments matches their listed members" (
-  rules: List<Map<Coordinate, Bool>>,
+  rules: List<Map<Below<3>, Bool>>,
 ) {
   sets =
     rules.map(rule => PartialAssignment(3, rule.map((variable, value) => (Int(variable), value))))

@@ -1,6 +1,7 @@
 import ./assignments { PartialAssignment }
 import ./boxes { Box }
-import ./helpers { Few, box_of, pigeonholes }
+import ./helpers { Below, box_of }
+import ./support/pigeonholes { pigeonholes }
 
 // Searches the first set among all the others.
 fn search_first_with<S: blocks.BoxLike>(sets: [S], edit steps: Steps) -> Finding {
@@ -34,7 +35,7 @@ test "a search takes just this many steps" {
 }
 
 test "a gap is in the target alone, and a cover has each of its points" (
-  ends: List<[(Few, Few); 3]>,
+  ends: List<[(Below<4>, Below<4>); 3]>,
 ) {
   boxes = [Box([(0, 3), (1, 3), (0, 2)])].list() + ends.map(sides => box_of(sides))
   points = List.filled_by(64, cell => [cell % 4, cell / 4 % 4, cell / 16].list())

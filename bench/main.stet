@@ -1,8 +1,10 @@
-// Times each call on 500 huge sets, at the default accuracy, for several patterns of overlap.
+// Times draws, estimates and the report of redundant sets on 500 huge sets, at the default
+// accuracy, for several patterns of overlap.
 import overlap { Drawable, Nestable, Union }
 import random { Rng }
 import overlap/assignments { PartialAssignment }
 import overlap/boxes { Box }
+import ../support/timing { timed }
 
 const set_count = 500
 const variable_count = 1000
@@ -32,31 +34,28 @@ fn grouped_box(group: Int, edit rng: Rng) -> Box {
   Box(ranges)
 }
 
-fn timed(label: Str, work: fn() -> Text) {
-  start = Clock.monotonic()
-  answer = work()
-  Console.print(
-    "  {label.pad_end(15)}{"{(Clock.monotonic() - start).ms()}".pad_start(6)} ms  {answer}"
-  )
+fn report(label: Str, work: fn() -> Text) {
+  (answer, took) = timed(work)
+  Console.print("  {label.pad_end(15)}{"{took.ms()}".pad_start(6)} ms  {answer}")
 }
 
 fn time_calls<S: Drawable + Nestable>(title: Str, union: Union<S>, edit rng: Rng) {
   Console.print(title)
-  timed("1000 draws", () => {
+  report("1000 draws", () => {
     for _ in 0..1000 { _ = union.draw(edit rng) }
     ""
   })
 
-  timed("size", () => {
+  report("size", () => {
     estimate = union.estimate_size(edit rng)
     "{estimate}, {estimate.trials} trials"
   })
 
-  timed("contributions", () => {
+  report("contributions", () => {
     "{union.estimate_contributions(edit rng).sum(estimate => estimate.trials)} trials"
   })
 
-  timed("redundant", () => "{union.redundant_sets().size} sets")
+  report("redundant", () => "{union.redundant_sets().size} sets")
 }
 
 fn main() {

@@ -1,12 +1,13 @@
 import random
 import ../assignments { PartialAssignment }
 import ../boxes { Box }
-import ../helpers { pigeonholes }
+import ../helpers { every_int }
+import ../support/pigeonholes { pigeonholes }
 import ../overlap { Union, default_work_limit }
 import ./listing { any_has, every_assignment, every_point, is_inside_one, rows_of, tangled_points }
 import ./samples {
-  SmallAssignment, SmallBox, all_but_sevens, assignments_of, boxes_of, every_int, intervals,
-  rising_limits, tangled_assignments, tangled_boxes,
+  SmallAssignment, SmallBox, all_but_sevens, assignments_of, boxes_of, intervals, rising_limits,
+  tangled_assignments, tangled_boxes,
 }
 
 fn expect_right_comparisons<S: BoxLike of Equal>(

@@ -4,7 +4,7 @@ import sim
 import tasks
 import ../assignments { PartialAssignment }
 import ../boxes { Box }
-import ../helpers { pigeonholes }
+import ../support/pigeonholes { pigeonholes }
 import ../overlap { BoxLike, Union, WorkLimit, default_work_limit }
 import ./comparing { Difference }
 import ./listing {

@@ -2,15 +2,13 @@
 import random { Rng }
 import ../assignments { PartialAssignment }
 import ../boxes { Box }
-import ../helpers { Few, assignment_of, box_of }
+import ../helpers { Below, assignment_of, box_of, every_int }
 import ../overlap { Union, WorkLimit, default_work_limit }
 
 // These run from too few steps for any split to enough for all of them.
 pub const rising_limits: List<WorkLimit> = [0, 3, 10, 30, 100, 300, default_work_limit]
 
 pub fn intervals(ranges: [(Int, Int)]) -> Union<Box> { Union(ranges.map(range => Box([range]))) }
-
-pub const every_int = (Int.min_value(), Int.max_value())
 
 // Together these have every point of three axes but [7, 7, 7].
 pub fn all_but_sevens() -> List<Box> {
@@ -51,8 +49,8 @@ pub fn tiled_square() -> Union<Box> {
 pub fn is_inner_tile(tile: Int) -> Bool { 0 < tile / 20 < 19 and 0 < tile % 20 < 19 }
 
 // Generated unions are small enough to list every case. A few of their sets are shorter.
-pub data SmallBox { ends: [(Few, Few); 2], kind: Few }
-pub data SmallAssignment { fixed: Map<Few, Bool>, kind: Few }
+pub data SmallBox { ends: [(Below<4>, Below<4>); 2], kind: Below<4> }
+pub data SmallAssignment { fixed: Map<Below<4>, Bool>, kind: Below<4> }
 
 pub fn boxes_of(small: [SmallBox]) -> Union<Box> {
   Union(small.map(box => box_of(if box.kind == 3 { box.ends[..1] } else { box.ends[..] })))

@@ -1,5 +1,6 @@
 import random
 import ../boxes { Box }
+import ../helpers { every_int }
 import ../overlap { Union, default_work_limit }
 import ./listing {
   alone_has, every_assignment, every_point, indexes_of, is_inside_one, is_plainly_covered, rows_of,
@@ -7,7 +8,7 @@ import ./listing {
 }
 import ./samples {
   SmallAssignment, SmallBox, all_but_sevens, assignments_of, boxes_of, copies_and_a_square,
-  every_int, five_intervals, intervals, is_inner_tile, port_rules, rising_limits, six_pairs,
+  five_intervals, intervals, is_inner_tile, port_rules, rising_limits, six_pairs,
   tangled_assignments, tangled_boxes, tiled_square,
 }
 

@@ -4,19 +4,14 @@ import overlap { BoxLike, Union }
 import random { Rng }
 import overlap/assignments { PartialAssignment }
 import overlap/boxes { Box }
+import ../support/checks { check }
+import ../support/pigeonholes { pigeonholes }
+import ../support/timing { timed }
 
 const axis_ends = [4_294_967_295, 4_294_967_295, 65_535, 65_535]
 
-data Wrong { what: Text }
-
-fn check(what: Str, holds: Bool) {
-  if not holds { fail Wrong { what } }
-}
-
 fn in_time<T: Owned>(what: Str, work: fn() -> T) -> T {
-  start = Clock.monotonic()
-  answer = work()
-  took = Clock.monotonic() - start
+  (answer, took) = timed(work)
   Console.print("{what}: {took.ms()} ms")
   check("{what} takes under 10 s", took < 10s)
   answer
@@ -95,25 +90,8 @@ fn random_assignment(edit rng: Rng) -> PartialAssignment {
   PartialAssignment(1000, variables.map(variable => (variable, rng.chance(0.5))))
 }
 
-// Variable 12p + h says that pigeon p is in hole h. One of 13 pigeons has no hole, or two share.
-fn pigeonholes() -> Union<PartialAssignment> {
-  var sets = List.filled_by(13, pigeon => {
-    PartialAssignment(156, List.filled_by(12, hole => (12 * pigeon + hole, false)))
-  })
-
-  for hole in 0..12 {
-    for first in 0..13 {
-      for second in first + 1..13 {
-        sets.push(PartialAssignment(156, [(12 * first + hole, true), (12 * second + hole, true)]))
-      }
-    }
-  }
-
-  Union(sets)
-}
-
 fn check_too_hard() {
-  (hard, everything) = (pigeonholes(), Union([PartialAssignment(156, [])]))
+  (hard, everything) = (Union(pigeonholes(12)), Union([PartialAssignment(156, [])]))
   comparison = in_time("pigeonholes, comparing", () => hard.compare(everything))
   check("there are 949 sets", hard.sets.size == 949)
   check("the pigeonholes have nothing more", comparison.only_here is :nothing)
@@ -122,7 +100,7 @@ fn check_too_hard() {
 
 // The last set is covered by the others together, but no search can show it in time.
 fn check_too_hard_to_retire() {
-  union = Union(pigeonholes().sets + [PartialAssignment(156, [])])
+  union = Union(pigeonholes(12) + [PartialAssignment(156, [])])
   trimming = in_time("pigeonholes, retiring their union", () => union.trim(retire: [949]))
   check("a set that's too hard to retire keeps its replacements", trimming.deleted.is_empty())
   check("it and they are undecided", trimming.kept.all(each => each.reason is :undecided))
@@ -131,7 +109,7 @@ fn check_too_hard_to_retire() {
 // Long sets make each split slower, so the limit has to allow fewer splits, even when it's doubled.
 fn check_too_hard_and_long() {
   common = List.filled_by(5000, at => (156 + at, true))
-  hard = Union(pigeonholes().sets.map(set => {
+  hard = Union(pigeonholes(12).map(set => {
     PartialAssignment(5156, set.fixed.map((variable, value) => (variable, value)) + common[..])
   }))
 
@@ -251,7 +229,7 @@ fn main() {
     Union(List.filled_by(500, _ => random_assignment(edit rng))),
     edit rng,
   )
-  check_clean_up("pigeonholes", pigeonholes(), edit rng)
+  check_clean_up("pigeonholes", Union(pigeonholes(12)), edit rng)
   check_too_hard()
   check_too_hard_to_retire()
   check_too_hard_and_long()

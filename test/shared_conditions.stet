@@ -4,30 +4,22 @@ import overlap { Accuracy, Drawable, Union }
 import random { Rng }
 import overlap/assignments { PartialAssignment }
 import overlap/boxes { Box }
-
-data Wrong { what: Text }
-
-fn time_of(work: fn() fails Wrong) -> Duration {
-  start = Clock.monotonic()
-  work()
-  Clock.monotonic() - start
-}
+import ../support/checks { Wrong, check }
+import ../support/timing { timed }
 
 // Each way has to take about as long as the first. A busy machine can only slow one down, so it
 // gets three tries.
 fn check_times(title: Str, ways: Size, work: fn(Int) fails Wrong) {
-  first = time_of(() => work(0))
+  (_, first) = timed(() => work(0))
   Console.print("{title}, way 0: {first.ms()} ms")
   for way in 1..ways {
     is_quick = [1, 2, 3].any(_ => {
-      took = time_of(() => work(way))
+      (_, took) = timed(() => work(way))
       Console.print("{title}, way {way}: {took.ms()} ms")
       took < first * 3 + 100ms
     })
 
-    if not is_quick {
-      fail Wrong { what: "{title}: way {way} is much slower than way 0" }
-    }
+    check("{title}: way {way} takes about as long as way 0", is_quick)
   }
 }
 
@@ -49,13 +41,12 @@ fn check_numbered_sets() {
   check_times("numbered sets", unions.size, way => {
     var rng = random.new(1)
     contributions = unions[way].estimate_contributions(edit rng)
-    if contributions.any(each => each.value != Nat.from_u64(1).shl(592)) {
-      fail Wrong { what: "a numbered set's contribution isn't 2^592" }
-    }
-
-    if unions[way].estimate_size(edit rng).value != Nat.from_u64(1).shl(600) {
-      fail Wrong { what: "the size of the numbered sets isn't 2^600" }
-    }
+    check(
+      "each numbered set's contribution is 2^592",
+      contributions.all(each => each.value == Nat.from_u64(1).shl(592)),
+    )
+    size = unions[way].estimate_size(edit rng)
+    check("the size of the numbered sets is 2^600", size.value == Nat.from_u64(1).shl(600))
   })
 }
 

@@ -1,8 +1,10 @@
-// Runs each call on hundreds of huge sets, whose exact answers are known.
+// Runs draws, estimates and the report of redundant sets on hundreds of huge sets, whose true
+// answers are known. exact_full_size.stet runs verdicts, trimming and comparing.
 import big { Nat }
 import overlap { Accuracy, Union }
 import random
 import overlap/assignments { PartialAssignment }
+import ../support/checks { check }
 
 const set_count = 300
 const fixed_count = 8
@@ -15,10 +17,8 @@ fn independent_set(index: Int) -> PartialAssignment {
   PartialAssignment(variable_count, pairs)
 }
 
-data Mismatch { what: Text, found: F64, expected: F64 }
-
 fn check_close(what: Str, found: F64, expected: F64, tolerance: F64) {
-  if (found - expected).abs() > tolerance { fail Mismatch { what, found, expected } }
+  check("{what}: {found} is close to {expected}", (found - expected).abs() <= tolerance)
 }
 
 // Returns the count divided by 2^bits.
@@ -46,13 +46,13 @@ fn check_independent_sets() {
   for _ in 0..10_000 {
     values = union.draw(edit rng) else panic("the union isn't empty")
     coverage = union.sets.count(set => set.has(values))
-    if coverage == 0 { panic("a draw is in no set") }
+    check("a draw is in some set", coverage > 0)
     if coverage == 1 { in_one_set += 1 }
   }
 
   expected = F64(set_count) / 256.0 * alone / covered
   check_close("draws in one set", F64(in_one_set) / 10_000.0, expected, 0.025)
-  if not union.redundant_sets().is_empty() { panic("an independent set is called redundant") }
+  check("no independent set is called redundant", union.redundant_sets().is_empty())
 }
 
 // One set has the cases where variable 0 is false. Each other case is in about 150 of the rest.
