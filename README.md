@@ -1,7 +1,17 @@
 # overlap
-You have hundreds of overlapping rules, each of which covers astronomically many cases. How many cases are covered at all? This package estimates that by the Karp-Luby method, draws covered cases uniformly, and says what each rule alone contributes. For the built-in kinds of set, it also says for certain which rules can go. It never lists a set, and its counts are `big.Nat`s, so 2^10,000 is fine.
+This is a Stet package for planners who have hundreds of overlapping rules, each of which covers astronomically many cases. It estimates how many cases are covered at all, by the Karp-Luby method. It also draws covered cases uniformly, and estimates what each rule alone contributes. For the built-in kinds of rule, it says for certain which ones can go.
 
-Add it to your project with `stet add DIR you/overlap`, where DIR is this folder.
+Each rule is a *set*, each case is a *member*, and the rules together are a `Union`. The package never lists a set, and its counts are `big.Nat`s, so 2^10,000 is fine.
+
+## Counting what's covered
+Make a project and add the package to it. DIR is the path of this folder.
+
+```sh
+stet new planner tool empty
+cd planner
+stet add DIR you/overlap
+```
+Save this as src/main.stet, and run it with `stet run`.
 
 ```stet
 import random
@@ -38,19 +48,23 @@ demo/main.stet does the same for a firewall's rules, and shows their verdicts.
 
 | Call on a `Union` | What it returns |
 |-|-|
-| `draw(edit rng)` | A member, each equally likely however many sets have it, or none if every set is empty. |
-| `estimate_size(edit rng)` | An `Estimate` of the number of members. By default it's within 1% of the truth. |
-| `estimate_contributions(edit rng)` | For each set, an `Estimate` of the members that no other set has. By default it's within 5% of *that set's size*, so 0 means "few or none". |
-| `redundant_sets()` | Each set that's inside another, and which one. This is exact. The first of several equal sets is kept, so you can delete all that are reported. |
-| `verdicts()` | For each set, `needed(member)` with a member that no other set has, `covered(indexes)` with other sets that together have all of its members, or `undecided`. The indexes ascend, and none could be left out. |
-| `trim()` | The indexes that can be `deleted` together, ascending, and each `kept` set with its reason: `needed(member)`, which no other kept set has, or `undecided`. |
-| `trim(retire: indexes)` | The same, but it first deletes each of those sets that others cover, even if they're all inside it. |
-| `compare(other)` | What's `only_here` and what's `only_there`, each as `member(member)`, `nothing` or `undecided`. Either union may be empty. |
+| `estimate_size(edit rng)` | It returns an `Estimate` of the number of members. By default that's within 1% of the truth. |
+| `estimate_contributions(edit rng)` | For each set, it returns an `Estimate` of the members that no other set has. By default that's within 5% of *that set's size*, so 0 means "few or none". |
+| `draw(edit rng)` | It returns a member, each equally likely however many sets have it, or none if every set is empty. |
+| `redundant_sets()` | It lists each set that's inside another, and which one. This is exact. The first of several equal sets is kept, so you can delete all that are reported. |
 
-An `Estimate` has a `value`, and a range from `low` to `high`. By default, each has at most a 1% risk that the truth is outside its range. To choose the error and the risk, pass `Accuracy { error: 0.001, risk: 1e-9 }` after the generator. A field that you leave out keeps its default. Halving the error can take four times as long, but a lower risk costs little. Printing rounds a long count to four digits and widens the range to suit, so read the fields if you need more.
+An `Estimate` has a `value`, and a range from `low` to `high`. By default, each has at most a 1% risk that the truth is outside its range. Printing rounds a long count to four significant digits and rounds the ends of its range outward, so read the fields if you need every digit.
+
+To choose the error and the risk, pass `Accuracy { error: 0.001, risk: 1e-9 }` after the generator. A field that you leave out keeps its default. Halving the error can take four times as long, but a lower risk costs little.
+
+## The built-in kinds of set
+- **`Box([(0, 9), (-5, 5)])`**, from overlap/boxes, has points with whole coordinates. A member is a `List<Int>`.
+- **`PartialAssignment(100, [(0, true), (7, false)])`**, from overlap/assignments, has every assignment of 100 true-or-false variables in which variable 0 is true and variable 7 is false. A member is a `List<Bool>`. A union of these counts the solutions of a formula in disjunctive normal form.
+
+Members of different lengths are different cases, so sets with different numbers of axes or variables never overlap, in any of the answers. You can also [write a kind of your own](#a-set-of-your-own).
 
 ## Cleaning up rules
-An estimate can't tell "adds nothing" from "adds little". `verdicts`, `trim` and `compare` can, for unions of boxes or of partial assignments. They use no randomness, so equal sets in the same order always get the same answer, however their pairs were written.
+An estimate can't tell "adds nothing" from "adds little". `verdicts`, `trim` and `compare` can, for unions of boxes or of partial assignments. They use no randomness, so equal sets in the same order always get the same answer, however their pairs were written. A question that's too hard for [the work limit](#the-work-limit) is answered as `undecided`.
 
 ```stet
 import you/overlap { Difference, Union }
@@ -111,10 +125,17 @@ keep 1 for [100, 0]
 keep 4 for [0, 1024]
 lost at least [199, 1024], and gained nothing
 ```
-Trimming first deletes the sets that `redundant_sets` reports. Then it goes through the rest from last to first, and deletes each that the others still kept cover. So list first the rules that you'd rather keep.
+
+| Call on a `Union` | What it returns |
+|-|-|
+| `verdicts()` | Each set is `needed(member)`, with a member that no other set has, or `covered(indexes)`, with other sets that together have all of its members, or `undecided`. The indexes ascend, and none could be left out. |
+| `trim()` | It lists the indexes that can be `deleted` together, ascending, and each `kept` set with its reason. That's `needed(member)`, which no other kept set has, or `undecided`. |
+| `compare(other)` | It says what's `only_here` and what's `only_there`, each as `member(member)`, `nothing` or `undecided`. Either union may be empty. |
+
+Trimming first deletes the redundant sets, which are those that `redundant_sets` reports. Then it goes through the rest from last to first, and deletes each that the others still kept cover. So list first the rules that you'd rather keep.
 
 ### Retiring a rule
-That keeps a broad rule and deletes the narrow ones inside it. If the narrow ones are there to replace it, name it in `retire`.
+Ordinary trimming keeps a broad rule and deletes the narrow ones inside it. If the narrow ones are there to replace the broad one, name its index in `retire`.
 
 ```stet
 import you/overlap { Union }
@@ -140,28 +161,32 @@ to retire rule 0, delete [0]
 with a gap, delete [1, 2]
 at the limit, delete []
 ```
-Trimming tries the named sets first, from last to first in the union, and deletes each that the others still there cover. So of two named sets that rely on each other, the later one goes. It then trims what's left as usual, as though the retired sets had never been listed. The answer's indexes are still those of the whole list.
-- A named set that's kept as **needed** has a case that the unnamed sets miss, so mend your rules. The sets inside it are deleted, so check that it's in `deleted`. Its member is one that no other *kept* set has. Its verdict has a case that all the other sets miss, if there is one.
-- A named set that's kept as **undecided** reached the limit, so raise that. No unnamed set is deleted on its account, and one that stays only for that reason is marked undecided too.
-- The indexes may come in any order, and may repeat. One that no set has is a mistake, and the call panics.
+Trimming then has three stages.
+1. **It retires the named sets.** It tries them from last to first in the union, and deletes each that the others still there cover, even if they're all inside it. So of two named sets that rely on each other, the later one goes.
+2. **It trims the rest** as usual, as though the retired sets, and any named set that's undecided, had never been listed.
+3. **It gives a reason** for each set that it keeps. The answer's indexes are still those of the whole list.
+
+Check that a named set is in `deleted`. If it was kept, its reason says what to do.
+- If it's **needed**, it has a case that the unnamed sets miss, so mend your rules. The sets inside it are deleted. Its member is one that no other *kept* set has, and its verdict has a case that all the other sets miss, if there is one.
+- If it's **undecided**, it reached the limit, so raise that. No unnamed set is deleted on its account, and one that stays only for that reason is marked undecided too.
+
+The indexes may come in any order, and may repeat. One that no set has is a mistake, and the call panics.
 
 ### The work limit
-Some unions are too hard to settle, so each of the three calls takes a limit, as in `rules.verdicts(1_000_000)`, `rules.trim(1000, retire: [0])` or `rules.compare(other, 0)`. A set that reaches it is undecided, and trimming keeps that set.
-- The limit is in steps, and never in time. A step compares one side of a box, or one fixed variable, with the part of a set that's being searched. The search gives up when it has to split that part again and has no steps left.
-- Each set gets the whole limit, so one hard set doesn't hide what another shows, and a call can take as many times the limit as there are sets. The default is `default_work_limit`, 100 million steps, which take about 0.3 s.
-- Retiring can search a set twice, with the whole limit each time. A named set that's needed is searched again when it's trimmed with the rest, and an unnamed one if its member turns out to be in an undecided named set.
-- There's no limit on a whole call. **Many overlapping rules on few variables can take minutes, and leave even an unrelated set undecided.** 500 rules that each fix 3 of 110 variables do both.
-- **Unused variables cost time beyond the limit,** since every search sets up each variable, and a step only counts the fixed ones. A million of them can turn a tenth of a second into 20 s.
-- A set that's been cut in two, again and again, into as many as 500 pieces, is well within the default, however its variables, axes and pieces are ordered. That goes for retiring it, the verdicts on it and its pieces, and comparing it with them or with another such split.
-- Zero is allowed. At any limit, a set that's inside a single other set is covered by one set alone, and a set that's inside a single set of the other union doesn't leave a comparison undecided.
-- Raising the limit never makes a decided verdict or comparison undecided. `Int.max_value()` is as good as no limit.
+Some unions are too hard to settle, so each of the three calls takes a limit, as in `rules.verdicts(1_000_000)`, `rules.trim(1000, retire: [0])` or `rules.compare(other, 0)`. A set that reaches the limit is undecided, and trimming keeps it. You can usually leave the limit out. The default is `default_work_limit`, 100 million steps, which take about 0.3 s.
 
-## Kinds of set
-- **`Box([(0, 9), (-5, 5)])`**, from overlap/boxes, has points with whole coordinates. A member is a `List<Int>`.
-- **`PartialAssignment(100, [(0, true), (7, false)])`**, from overlap/assignments, has every assignment of 100 true-or-false variables in which variable 0 is true and variable 7 is false. A member is a `List<Bool>`. A union of these counts the solutions of a formula in disjunctive normal form.
-- **Your own** only has to report its size, draw a member uniformly and test membership. For `redundant_sets`, make it `Nestable` too. It doesn't get `verdicts`, `trim` or `compare`. To call those from code that works on either built-in kind, ask for `S: BoxLike`.
+If an answer is undecided, raise the limit. That never makes a decided verdict or comparison undecided, and `Int.max_value()` is as good as no limit. Zero is allowed too. At any limit, a set that's inside a single other set is covered by one set alone, and a set that's inside a single set of the other union doesn't leave a comparison undecided.
 
-A union holds one type of set, so use a variant to mix kinds. Members of different lengths are different cases, so sets with different numbers of axes or variables never overlap, in any of the answers.
+Each set gets the whole limit, so one hard set doesn't hide what another shows, and a call can take as many times the limit as there are sets. Retiring can search a set twice, with the whole limit each time. A named set that's needed is searched again when it's trimmed with the rest, and an unnamed one is searched again if its member turns out to be in an undecided named set.
+
+The limit is in steps, and never in time. A search splits a set into parts, and a *step* is one look at one side of a box, or at one fixed variable. The search starts with a step for each side of the other sets. At each part, it takes two steps for each set that it checks against that part. It also counts the sides that it goes through to choose a split, and those of a set that covers a part. It gives up when it has to split again and has no steps left.
+
+Two kinds of union can be slow in spite of the limit.
+- **Many overlapping rules on few variables can take minutes, and leave even an unrelated set undecided,** since there's no limit on a whole call. 500 rules that each fix 3 of 110 variables do both.
+- **Unused variables cost time beyond the limit,** since every search sets up each variable, and that takes no steps. A million of them can turn a tenth of a second into a minute or more.
+
+## A set of your own
+A set of your own is a `Drawable`, which only has to report its size, draw a member uniformly and test membership. For `redundant_sets`, make it `Nestable` too. It doesn't get `verdicts`, `trim` or `compare`. To call those from code that works on either built-in kind, ask for `S: BoxLike`. A union holds one type of set, so use a variant to mix kinds.
 
 ```stet
 import big { Nat }
@@ -187,11 +212,42 @@ fn main() {
   Console.print("{union.estimate_size(edit rng, Accuracy { error: 0.005 })}")  // 4/15 of the limit is 3.242e58.
 }
 ```
+```text
+3.237e58 (3.225e58 to 3.250e58)
+```
+**Nothing checks that your set reports its true size, or draws uniformly.** If it doesn't, the answers will be wrong. If it draws a member that it says it doesn't have, the call panics.
+
+**If your set's `has` uses a port, your project can't pass `stet prove` if it calls `estimate_size`** or `draw` on a union of those sets. It can still call `estimate_contributions`.
 
 ## Speed
-bench/main.stet times 500 sets of 1,000 variables or 30 axes, at the default accuracy, on one core. A draw takes 1 to 70 µs, and finding redundant sets about 1 ms. The size usually takes under half a second, but 6 to 12 s when nearly every case is covered many times over. All 500 contributions take up to 5 s. It doesn't matter where a condition that the rules share is written or numbered, since an estimate learns which sides or variables tell built-in sets apart. A draw, or a set of your own that wraps a built-in one, tests them in the order that they were written. Each trial draws a whole member, so longer ones cost more: with 10,000 variables, a heavily covered size takes about 45 s.
+bench/main.stet times draws and estimates on 500 sets of 1,000 variables or 30 axes, at the default accuracy, on one core.
 
-test/exact_full_size.stet times the exact answers at the default limit. All the verdicts on 500 firewall rules of four axes take 2 to 300 ms, and on 500 assignments that fix 3 of 1,000 variables, about 0.1 s. Trimming takes about as long, or less, and up to twice that if every set is named to retire. Sets that all overlap cost more as they grow in number: 3,000 assignments that fix 3 of 10,000 variables take about 20 s. On a set of up to 30 axes or 1,000 variables that's split into 500 pieces, each call usually takes under half a second. Comparing two splits is slower if the pieces are long: about 4 s for priority lists of 500 rules on different variables, and 6 to 12 s for boxes of 1,000 axes.
+| Call | Time |
+|-|-|
+| One draw | 1 to 70 µs |
+| The redundant sets | About 1 ms |
+| The size | Usually under 0.5 s |
+| The size, when nearly every case is covered many times over | 6 to 12 s |
+| All 500 contributions | Up to 5 s |
+
+Each trial draws a whole member, so longer members cost more. With 10,000 variables, a heavily covered size takes about 45 s.
+
+It doesn't matter where a condition that the rules share is written or numbered, since an estimate learns which sides or variables tell built-in sets apart. A draw, or a set of your own that wraps a built-in one, tests them in the order that they were written.
+
+These are the exact answers' times at the default limit. test/exact_full_size.stet measures the ones on up to 500 sets, 30 axes and 1,000 variables.
+
+| Question | Time |
+|-|-|
+| All the verdicts on 500 firewall rules of four axes | 2 to 300 ms |
+| All the verdicts on 500 assignments that fix 3 of 1,000 variables | About 0.1 s |
+| All the verdicts on 3,000 assignments that fix 3 of 10,000 variables | About 20 s |
+| Any call on a set of up to 30 axes or 1,000 variables that's split into 500 pieces | Usually under 0.5 s |
+| Comparing two priority lists of 500 rules on different variables | About 4 s |
+| Comparing two splits of a box of 1,000 axes | 6 to 12 s |
+
+Trimming takes about as long as the verdicts, or less, and up to twice that if every set is named to retire. Sets that all overlap cost more as they grow in number, and comparing two splits is slower if the pieces are long.
+
+A set that's been cut in two, again and again, into as many as 500 pieces, is well within the default limit, however its variables, axes and pieces are ordered. That goes for retiring it, the verdicts on it and its pieces, and comparing it with them or with another such split.
 
 ## What's proved
 These are proved for unions of the two built-in kinds, for every call that returns. Proofs don't cover chances, or that a call finishes. To recheck them in your own project, run `stet prove deps`.
@@ -222,17 +278,35 @@ Each search's answer is checked on every call, and the first two rules rest on t
 - Trimming gives no answer if you name an index that no set has. That's checked on every call.
 
 ## What's only tested
-- That draws are uniform, which takes the fair method, and also fair tickets and a fair draw from each set. Tests count the bits of long tickets and members, and the draws from small unions and from 300 huge sets, with light and with heavy overlap.
-- That the truth is in an estimate's range as often as you asked. The ranges come from the Chernoff bound, in floating point. An estimate runs its trials in rounds, which share the risk. Tests compare them with exact binomial chances, and work the risk back out of the ranges that are returned, for risks down to 1e-30.
-- That the trials add up to an estimate of the right number, and that a contribution counts the members that no other set has. Tests compare estimates with unions that are listed in full, and with 300 huge sets whose answers are known.
-- That a shared condition costs about the same wherever it is. test/shared_conditions.stet times it in several places.
-- That a printed range holds the real one. The proofs are about an estimate's fields, and not its text.
-- That on average a draw takes no more membership tests than there are sets, however they overlap, apart from checking what was drawn.
-- That an exact answer is ever decided, and that the search's own check never panics. Tests compare verdicts, trimmings and comparisons with small unions that are listed in full, and time 500 sets at the default limit, including splits of several shapes.
-- The rules of the work limit: that a search gives up only at your limit, that a set inside a single other is settled at any limit, that raising the limit undoes no decision, and that an undecided set hides no difference.
-- That equal sets get the same answers. Tests shuffle and repeat the pairs of random unions.
-- The order in which trimming deletes, with or without names, and so that naming no set changes nothing. Tests compare it with a slow version that lists every case.
-- That the sets that are left after retiring, apart from the undecided named ones, are trimmed just as a union of them alone would be. And that a named set gets the whole limit, and which sets are marked undecided when it reaches that.
-- Unions of your own kind of set, which run the same code as the built-in kinds, but for the order in which a set's conditions are tested.
+These are checked by tests, and aren't proved.
 
-Nothing checks that a set of your own reports its true size, or draws uniformly. If it doesn't, the answers will be wrong.
+**Draws and estimates**
+- Draws are uniform. That takes the fair method, and also fair tickets and a fair draw from each set. Tests count the bits of long tickets and members, and the draws from small unions and from 300 huge sets, with light and with heavy overlap.
+- The truth is in an estimate's range as often as you asked. The ranges come from the Chernoff bound, in floating point. An estimate runs its trials in rounds, which share the risk. Tests compare them with exact binomial chances, and work the risk back out of the ranges that are returned, for risks down to 1e-30.
+- The trials add up to an estimate of the right number, and a contribution counts the members that no other set has. Tests compare estimates with unions that are listed in full, and with 300 huge sets whose answers are known.
+- A printed range holds the real one. The proofs are about an estimate's fields, and not its text.
+- A shared condition costs about the same wherever it is. test/shared_conditions.stet times it in several places.
+- On average a draw takes no more membership tests than there are sets, however they overlap, apart from checking what was drawn.
+
+**Verdicts, comparisons and trimming**
+- The exact answers do get decided, and the search's own check never panics. Tests compare verdicts, trimmings and comparisons with small unions that are listed in full, and time 500 sets at the default limit, including splits of several shapes.
+- The work limit follows its rules. A search gives up only at your limit, a set inside a single other is settled at any limit, raising the limit undoes no decision, and an undecided set hides no difference.
+- Equal sets get the same answers. Tests shuffle and repeat the pairs of random unions.
+- Trimming deletes in the order that's given above, with or without names, so naming no set changes nothing. Tests compare it with a slow version that lists every case.
+- The sets that are left after retiring, apart from the undecided named ones, are trimmed just as a union of them alone would be. Tests also check that a named set gets the whole limit, and which sets are marked undecided when it reaches that.
+
+**Sets of your own**
+- Their unions run the same code as the built-in kinds, but for the order in which a set's conditions are tested.
+
+## Working on the package
+To check a change, run `stet prove --thorough` and then `stet test --thorough --scripts`. NOTES.md has the rules that must always hold.
+
+| Where | What's there |
+|-|-|
+| overlap.stet, boxes.stet, assignments.stet | These are all that a caller imports. |
+| ranking.stet, estimates.stet, clues.stet | They pick a set by size, turn trials into an estimate, and speed the trials up. |
+| nesting.stet | It finds the redundant sets. |
+| exact/ | It has verdicts, trimming and comparing, with their tests. |
+| search.stet, steps.stet, blocks.stet, covers.stet | They make up the search behind the exact answers, and count its work. |
+| proved.stet | It has the claims that are proved for one kind of set at a time. |
+| test/, bench/, support/ | They have the full-size scripts, the benchmark and the helpers that those share. |
