@@ -67,11 +67,6 @@ pub fn find_redundant<S: Nestable>(sets: [S]) -> List<Redundancy> {
   var found = List<Redundancy>()
   for set in 0..sets.size {
     invariant every each in found { each.set < set }
-    invariant if nests_consistently(sets) {
-      every done in 0..set {
-        is_reported(found, done) == not is_outermost(done, all, sets)
-      }
-    }
 
     inside = outermost_around(set, all, sets)
     if inside != set { found.push(Redundancy { set, inside }) }
@@ -93,8 +88,6 @@ fn outermost_around<S: Nestable>(set: Int, among: [Int], sets: [S]) -> Int {
 
   var outermost = set, passed = 0
   while find_superseder(outermost, among[passed..], sets) is some(at) {
-    invariant 0 <= outermost < sets.size and 0 <= passed <= among.size
-    invariant if is_outermost(set, among, sets) { outermost == set }
     invariant if nests_consistently(sets) {
       sets[set].is_inside(sets[outermost]) and is_outermost(outermost, among[..passed], sets)
     }

@@ -88,9 +88,6 @@ proof fn nothing_is_lost<S: BoxLike>(kept: [Int], retired: Stage, trimmed: Stage
   }
 
   claim loses_nothing(kept, sets)
-
-  prove covers_all(kept, retired.left, sets)
-  prove covers_everything(kept, sets)
 }
 
 // As in `trim`, `retire` is the caller's list, and `named` is the same indexes in order.
@@ -108,10 +105,12 @@ proof fn retires_fairly<S: BoxLike>(
   require is_true_trimming(trimming, sets) and keeps_what_is_left(trimming, retired, trimmed)
   claim is_fair_retirement(trimming, retire, sets)
 
+  // Every unnamed set was still there when retiring found a named one to be needed.
   prove every index, point in retired.needed { not is_replaced(index, retire, sets) } by {
     is_not_replaced(S.member_for(point), index, retire, retired.left, sets)
   }
 
+  // The unnamed sets are covered by what trimming left, and any named set among that is needed.
   prove every index in trimmed.left { retired.needed.has(index) or not retire.has(index) }
   prove every index in 0..sets.size { retire.has(index) or is_covered(index, trimmed.left, sets) }
 }
