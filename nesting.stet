@@ -1,7 +1,6 @@
 // Finds the redundant sets, both for the report and for trimming. A set is redundant if another
 // *supersedes* it: that one contains it, and is either larger or listed earlier.
-import hint
-import ./indexes { all_but, ascends, indexes_below, is_part_of }
+import ./indexes { ascends, indexes_below, is_part_of }
 import ./overlap { Nestable }
 
 pub data Redundancy { set: Int, inside: Int }
@@ -11,12 +10,12 @@ fn find_superseder<S: Nestable>(set: Int, among: [Int], sets: [S]) -> Int? {
   require 0 <= set < sets.size
   claim (result is none) == is_outermost(set, among, sets)
 
-  hint.no_inline()  // Inside a large caller, this loop runs short of registers.
   inner = sets[set]
-  for at, other in among {
-    if inner.is_inside(sets[other]) and (other < set or not sets[other].is_inside(inner)) {
-      return at
-    }
+  var at = 0  // Counting by hand takes fewer instructions here than `for at, other`.
+  for other in among {
+    outer = sets[other]
+    if inner.is_inside(outer) and (other < set or not outer.is_inside(inner)) { return at }
+    at += 1
   }
 
   none
@@ -33,15 +32,13 @@ pub fn without_redundant<S: Nestable>(among: [Int], sets: [S]) -> List<Int> {
   }
 
   // A set that's left out needn't be asked again, since whatever supersedes it can stand in for it.
-  var left = copy among
-  for at, set in among {
-    invariant is_part_of(left, among)
+  var left = copy among, at = 0
+  while at < left.size {
+    invariant 0 <= at <= left.size and is_part_of(left, among)
     invariant every index in among { left.has(index) or not is_outermost(index, left, sets) }
-    invariant every done in among[..at] {
-      if left.has(done) { is_outermost(done, among, sets) }
-    }
+    invariant every done in left[..at] { is_outermost(done, among, sets) }
 
-    if find_superseder(set, left, sets) is not none { left = all_but(left, set) }
+    if find_superseder(left[at], left, sets) is none { at += 1 } else { left.remove(at) }
   }
 
   left
