@@ -10,8 +10,7 @@ pub type Searcher<S: BoxLike> {
   pub readonly blocks: List<Block>,
   pub readonly limit: WorkLimit,
 }
-  claim @blocks.size == @sets.size
-  claim every index, set in @sets { stands_for(@blocks[index], set) }
+  claim @blocks.size == @sets.size and every index, set in @sets { stands_for(@blocks[index], set) }
 
 pub fn Searcher.new(sets: [S], limit: WorkLimit) -> Searcher<S> {
   claim identical(result.sets, sets)
